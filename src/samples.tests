@@ -1,0 +1,34 @@
+// Small departments for the tests to vary.
+import ./department { Department, Instrument, Lab, Liquefier, Request, Store, Transfer }
+import ./units { Volume }
+
+// It holds 100 L, needs 10 L and boils off 1 L a day.
+pub fn magnet(name: Str, level: Volume, cooldown: Volume = 500) -> Instrument {
+  Instrument {
+    name,
+    lab: "A",
+    role: :magnet,
+    capacity: 100,
+    level,
+    minimum: 10,
+    boil_off: 1,
+    cooldown,
+  }
+}
+
+// The same vessel, but warm, and it takes 20 L to cool.
+pub fn experiment(name: Str, start_day: Int, days: Int, lab: Str = "A") -> Instrument {
+  Instrument { ..magnet(name, 0, 20), lab, role: :experiment(Request { start_day, days }) }
+}
+
+// Two weeks with no deliveries, no losses in transfer or storage, and no recovery.
+pub fn plain(store: Volume, take instruments: List<Instrument>) -> Department {
+  Department {
+    weeks: 2,
+    store: Store { level: store, boil_off: 0 },
+    transfer: Transfer { loss_per_fill: 0, loss_percent: 0 },
+    liquefier: Liquefier { delay_days: 3, daily_limit: 1000, yield_percent: 100 },
+    labs: [Lab { name: "A", recovery_percent: 0 }, Lab { name: "B", recovery_percent: 0 }],
+    instruments,
+  }
+}
