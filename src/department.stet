@@ -59,12 +59,21 @@ pub type Role = magnet | experiment(Request)
 
 pub data Request { start_day: Positive, days: Positive }
 
+pub fn Instrument.is_magnet(self) -> Bool { @role is :magnet }
+
 pub fn Department.last_day(self) -> Int { @weeks * 7 }
 
 pub fn Department.delivered_on(self, day: Int) -> Liters {
   claim result >= 0
 
   @deliveries.sum(delivery => if delivery.day == day { delivery.liters } else { 0 })
+}
+
+// The position of an instrument's lab, in figures that have passed `validate`.
+pub fn Department.lab_of(self, instrument: Instrument) -> Size {
+  claim result < @labs.size and @labs[result].name == instrument.lab
+
+  @labs.find_where(lab => lab.name == instrument.lab) else panic("validate refuses an unknown lab")
 }
 
 // The ways in which one part of the figures can disagree with another.

@@ -1,0 +1,165 @@
+// The department's books, a day at a time. A planner only proposes fills, and the ledger works out
+// all that follows from them, so its claims hold for any planner.
+import ./cryostat { Entry, pass_day }
+import ./department { Department }
+import ./units { Liters, Percent, share }
+
+// Gas is measured by the liquid that it came from.
+pub data Day {
+  delivered: Liters = 0,
+  intake: Liters = 0,     // the gas that went into the liquefier
+  liquefied: Liters = 0,  // the part of it that reached the store
+  store_loss: Liters = 0,
+  recovered: Liters,
+  entries: List<Entry>,  // in the order of the department's instruments
+  store: Liters,         // at the end of the day
+  gas: Liters,           // at the end of the day
+}
+
+pub fn Day.drawn(self) -> Liters { @entries.sum(entry => entry.drawn) }
+
+pub fn Day.vented(self) -> Liters { @entries.sum(entry => entry.vented) }
+
+pub fn Day.in_instruments(self) -> Liters { @entries.sum(entry => entry.closing) }
+
+pub spec fn Day.held(self) -> Liters { @store + @gas + @entries.sum(entry => entry.closing) }
+
+pub spec fn Day.lost(self) -> Liters {
+  @store_loss + (@intake - @liquefied) + @entries.sum(entry => entry.vented)
+}
+
+// The store and the gas change by just what the day records, and neither is overdrawn.
+spec fn Day.follows(self, before: Day) -> Bool {
+  @store
+      == before.store + @delivered + @liquefied - @entries.sum(entry => entry.drawn) - @store_loss
+    and @gas == before.gas + @recovered - @intake
+    and @recovered == @entries.sum(entry => entry.recovered)
+    and @store >= 0
+    and @store_loss >= 0
+    and 0 <= @liquefied <= @intake
+    and @entries.size == before.entries.size
+    and every at, entry in @entries {
+      entry.opening == before.entries[at].closing and entry.balances()
+    }
+}
+
+// days[n] is day n. Day 0 holds the opening stocks.
+pub type Ledger {
+  pub readonly department: Frozen<Department>,
+  pub readonly days: List<Day>,
+  recovery: List<Percent>,  // for each instrument, to save looking up its lab every day
+}
+  claim @days.size >= 1
+  claim every day in @days {
+    day.entries.size == @department.instruments.size and day.recovered >= 0
+  }
+  // Every milliliter is accounted for, each day and over the whole plan.
+  claim every n in 1..@days.size { @days[n].follows(@days[n - 1]) }
+  claim @days[0].held() + @days.sum(day => day.delivered)
+    == @days[@days.size - 1].held() + @days.sum(day => day.lost())
+  // Nothing is overfilled, or cold and below its minimum.
+  claim every n in 1..@days.size {
+    every at, entry in @days[n].entries { entry.suits(@department.instruments[at]) }
+  }
+  // By any day, the liquefier has only taken gas that was recovered at least its delay earlier.
+  claim every n in 1..=@days.size {
+    @days[..n].sum(day => day.intake)
+      <= @days[..max(0, n - @department.liquefier.delay_days)].sum(day => day.recovered)
+  }
+
+// Fails if the figures contradict each other.
+pub fn Ledger.new(department: Department) -> Ledger {
+  claim if succeeds { result.days.size == 1 and result.department == department }
+
+  department.validate()
+  opening = Day {
+    recovered: department.liquefier.gas,
+    entries: department.instruments.map(each => Entry { opening: each.level, closing: each.level }),
+    store: department.store.level,
+    gas: department.liquefier.gas,
+  }
+
+  recovery =
+    department.instruments.map(each => department.labs[department.lab_of(each)].recovery_percent)
+  Ledger { department: Frozen.of(department), days: [opening], recovery }
+}
+
+// The number of the next day to be recorded.
+pub fn Ledger.today(self) -> Size { @days.size }
+
+pub fn Ledger.latest(self) -> read Day { @days[@days.size - 1] }
+
+pub fn Ledger.level(self, instrument: Size) -> Liters { @latest().entries[instrument].closing }
+
+// The liquefier takes all the gas that has waited long enough, up to its daily limit.
+fn Ledger.intake(self) -> Liters {
+  liquefier = @department.liquefier
+  waited = @days[..max(0, @today() + 1 - liquefier.delay_days)].sum(day => day.recovered)
+  min(waited - @days.sum(day => day.intake), liquefier.daily_limit)
+}
+
+// What today's fills can draw on, since deliveries and the liquefier's output come first.
+pub fn Ledger.available(self) -> Liters {
+  @latest().store
+    + @department.delivered_on(@today())
+    + share(@intake(), @department.liquefier.yield_percent)
+}
+
+pub type Refusal = overdrawn
+
+// Records today, on which each instrument receives its item of `orders`.
+pub fn Ledger.record(edit self, orders: [Liters]) {
+  require orders.size == @department.instruments.size
+  claim @department == old @department
+  claim @days.size == old @days.size + (if succeeds { 1 } else { 0 })
+  claim @days[..old @days.size] == old @days
+
+  entries = @entries_for(orders)
+  left = @available() - entries.sum(entry => entry.drawn)
+  if left < 0 { fail Refusal.overdrawn }
+
+  intake = @intake()
+  store_loss = min(left, @department.store.boil_off)
+  recovered = entries.sum(entry => entry.recovered)
+  day = Day {
+    delivered: @department.delivered_on(@today()),
+    intake,
+    liquefied: share(intake, @department.liquefier.yield_percent),
+    store_loss,
+    recovered,
+    entries,
+    store: left - store_loss,
+    gas: @latest().gas + recovered - intake,
+  }
+
+  @days.push(day)
+}
+
+fn Ledger.entries_for(self, orders: [Liters]) -> List<Entry> {
+  spec before = @latest().entries
+  claim result.size == before.size
+  claim every at, entry in result {
+    entry.opening == before[at].closing
+      and entry.balances()
+      and entry.suits(@department.instruments[at])
+  }
+
+  claim result.sum(entry => entry.recovered) >= 0
+  claim before.sum(entry => entry.closing) + result.sum(entry => entry.drawn)
+    == result.sum(entry => entry.closing)
+      + result.sum(entry => entry.recovered)
+      + result.sum(entry => entry.vented)
+
+  var entries = List<Entry>()
+  entries.reserve(orders.size)
+  for at, instrument in @department.instruments {
+    invariant before[..at].sum(entry => entry.closing) + entries.sum(entry => entry.drawn)
+      == entries.sum(entry => entry.closing)
+        + entries.sum(entry => entry.recovered)
+        + entries.sum(entry => entry.vented)
+
+    entries.push(pass_day(instrument, @department.transfer, @recovery[at], @level(at), orders[at]))
+  }
+
+  entries
+}
