@@ -1,7 +1,7 @@
 // The department's books, a day at a time. A planner only proposes fills, and the ledger works out
 // all that follows from them, so its claims hold for any planner.
 import ./cryostat { Entry, pass_day }
-import ./department { Department }
+import ./department { Department, Instrument }
 import ./units { Liters, Percent, share }
 
 // Gas is measured by the liquid that it came from.
@@ -43,11 +43,37 @@ spec fn Day.follows(self, before: Day) -> Bool {
     }
 }
 
+pub fn Day.fills_experiment(self, instruments: [Instrument]) -> Bool {
+  require @entries.size == instruments.size
+  claim result
+    == any at, entry in @entries { entry.drawn > 0 and instruments[at].role is not :magnet }
+
+  for at, entry in @entries {
+    if entry.is_fill() and not instruments[at].is_magnet() { return true }
+  }
+
+  false
+}
+
+pub fn Day.has_safe_magnets(self, instruments: [Instrument]) -> Bool {
+  require @entries.size == instruments.size
+  claim result == every at, instrument in instruments {
+    if instrument.role is :magnet { @entries[at].closing >= instrument.minimum }
+  }
+
+  for at, instrument in instruments {
+    if instrument.is_magnet() and @entries[at].closing < instrument.minimum { return false }
+  }
+
+  true
+}
+
 // days[n] is day n. Day 0 holds the opening stocks.
 pub type Ledger {
   pub readonly department: Frozen<Department>,
   pub readonly days: List<Day>,
   recovery: List<Percent>,  // for each instrument, to save looking up its lab every day
+  has_filled_experiment: Bool = false,
 }
   claim @days.size >= 1
   claim every day in @days {
@@ -65,6 +91,13 @@ pub type Ledger {
   claim every n in 1..=@days.size {
     @days[..n].sum(day => day.intake)
       <= @days[..max(0, n - @department.liquefier.delay_days)].sum(day => day.recovered)
+  }
+  // From the day of any experiment's fill onward, every magnet is at or above its minimum.
+  claim every n in 1..@days.size {
+    if @days[n].fills_experiment(@department.instruments) {
+      @has_filled_experiment
+        and every later in n..@days.size { @days[later].has_safe_magnets(@department.instruments) }
+    }
   }
 
 // Fails if the figures contradict each other.
@@ -105,7 +138,7 @@ pub fn Ledger.available(self) -> Liters {
     + share(@intake(), @department.liquefier.yield_percent)
 }
 
-pub type Refusal = overdrawn
+pub type Refusal = overdrawn | magnet_unprotected
 
 // Records today, on which each instrument receives its item of `orders`.
 pub fn Ledger.record(edit self, orders: [Liters]) {
@@ -132,6 +165,12 @@ pub fn Ledger.record(edit self, orders: [Liters]) {
     gas: @latest().gas + recovered - intake,
   }
 
+  has_filled_experiment = @has_filled_experiment or day.fills_experiment(@department.instruments)
+  if has_filled_experiment and not day.has_safe_magnets(@department.instruments) {
+    fail Refusal.magnet_unprotected
+  }
+
+  @has_filled_experiment = has_filled_experiment
   @days.push(day)
 }
 

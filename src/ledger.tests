@@ -1,5 +1,5 @@
 import ./department { Delivery }
-import ./samples { magnet, plain }
+import ./samples { experiment, magnet, plain }
 
 test "a delivery can be used on its day, and not before" {
   var figures = plain(0, [magnet("m", 50)])
@@ -42,4 +42,20 @@ test "the store boils off until it's empty" {
   var ledger = Ledger(figures)
   for _ in 1..=4 { ledger.record([]) }
   expect ledger.days[1..].map(day => day.store_loss) == [2, 2, 1, 0]
+}
+
+test "once an experiment has had a fill, no magnet may run out" {
+  var ledger = Ledger(plain(40, [magnet("m", 12), experiment("x", 1, 5)]))
+  ledger.record([0, 20])
+  ledger.record([0, 0])
+  expect ledger.record([0, 0]) fails :magnet_unprotected
+}
+
+test "an experiment waits until a warm magnet is cold again" {
+  var ledger = Ledger(plain(1000, [magnet("m", 10), experiment("x", 1, 5)]))
+  expect ledger.record([0, 20]) fails :magnet_unprotected
+  ledger.record([0, 0])
+  expect ledger.record([0, 20]) fails :magnet_unprotected
+  ledger.record([50, 20])
+  expect (ledger.level(0), ledger.level(1)) == (49, 19)
 }
