@@ -65,6 +65,7 @@ pub fn Department.last_day(self) -> Int { @weeks * 7 }
 
 pub fn Department.delivered_on(self, day: Int) -> Liters {
   claim result >= 0
+  claim result == @deliveries.filter(each => each.day == day).sum(each => each.liters)
 
   @deliveries.sum(delivery => if delivery.day == day { delivery.liters } else { 0 })
 }

@@ -28,6 +28,19 @@ pub spec fn Day.lost(self) -> Liters {
   @store_loss + (@intake - @liquefied) + @entries.sum(entry => entry.vented)
 }
 
+// The day holds the department's opening stocks, and nothing moves on it.
+spec fn Day.opens(self, department: Department) -> Bool {
+  @store == department.store.level
+    and @gas == department.liquefier.gas
+    and @recovered == @gas
+    and @delivered == 0
+    and @intake == 0
+    and @liquefied == 0
+    and @store_loss == 0
+    and @entries
+      == department.instruments.map(each => Entry { opening: each.level, closing: each.level })
+}
+
 // The store and the gas change by just what the day records, and neither is overdrawn.
 spec fn Day.follows(self, before: Day) -> Bool {
   @store
@@ -79,6 +92,12 @@ pub type Ledger {
   claim every day in @days {
     day.entries.size == @department.instruments.size and day.recovered >= 0
   }
+  // The only helium that comes in is what the figures give.
+  claim @days[0].opens(@department)
+  claim every n in 1..@days.size {
+    @days[n].delivered
+      == @department.deliveries.filter(each => each.day == n).sum(each => each.liters)
+  }
   // Every milliliter is accounted for, each day and over the whole plan.
   claim every n in 1..@days.size { @days[n].follows(@days[n - 1]) }
   claim @days[0].held() + @days.sum(day => day.delivered)
@@ -120,6 +139,8 @@ pub fn Ledger.new(department: Department) -> Ledger {
 // The number of the next day to be recorded.
 pub fn Ledger.today(self) -> Size { @days.size }
 
+pub fn Ledger.is_complete(self) -> Bool { @today() == @department.last_day() + 1 }
+
 pub fn Ledger.latest(self) -> read Day { @days[@days.size - 1] }
 
 pub fn Ledger.level(self, instrument: Size) -> Liters { @latest().entries[instrument].closing }
@@ -146,6 +167,15 @@ pub fn Ledger.record(edit self, orders: [Liters]) {
   claim @department == old @department
   claim @days.size == old @days.size + (if succeeds { 1 } else { 0 })
   claim @days[..old @days.size] == old @days
+
+  // An instrument that's given enough stays cold.
+  claim if succeeds {
+    every at, instrument in @department.instruments {
+      if (old self).level(at) + orders[at] - instrument.boil_off >= instrument.minimum {
+        @level(at) >= instrument.minimum
+      }
+    }
+  }
 
   entries = @entries_for(orders)
   left = @available() - entries.sum(entry => entry.drawn)
@@ -175,12 +205,19 @@ pub fn Ledger.record(edit self, orders: [Liters]) {
 }
 
 fn Ledger.entries_for(self, orders: [Liters]) -> List<Entry> {
+  require orders.size == @department.instruments.size
   spec before = @latest().entries
   claim result.size == before.size
   claim every at, entry in result {
     entry.opening == before[at].closing
       and entry.balances()
       and entry.suits(@department.instruments[at])
+  }
+
+  claim every at, instrument in @department.instruments {
+    if before[at].closing + orders[at] - instrument.boil_off >= instrument.minimum {
+      result[at].closing >= instrument.minimum
+    }
   }
 
   claim result.sum(entry => entry.recovered) >= 0

@@ -1,6 +1,7 @@
 // Small departments for the tests to vary.
-import ./department { Department, Instrument, Lab, Liquefier, Request, Store, Transfer }
-import ./units { Volume }
+import random
+import ./department { Delivery, Department, Instrument, Lab, Liquefier, Request, Store, Transfer }
+import ./units { Hundredths, Liters, Volume }
 
 // It holds 100 L, needs 10 L and boils off 1 L a day.
 pub fn magnet(name: Str, level: Volume, cooldown: Volume = 500) -> Instrument {
@@ -31,4 +32,22 @@ pub fn plain(store: Volume, take instruments: List<Instrument>) -> Department {
     labs: [Lab { name: "A", recovery_percent: 0 }, Lab { name: "B", recovery_percent: 0 }],
     instruments,
   }
+}
+
+fn up_to(edit rng: random.Rng, liters: Int) -> Liters { Liters.units(rng.below(liters * 1000 + 1)) }
+
+// Up to five cold magnets, and a supply that's often too small. Nothing is lost or recovered.
+pub fn lossless(seed: u32) -> Department {
+  var rng = random.new(seed)
+  var figures = plain(up_to(edit rng, 100), [])
+  for _ in 0..rng.below(3) {
+    figures.deliveries.push(Delivery { day: 1 + rng.below(16), liters: up_to(edit rng, 400) })
+  }
+
+  for number in 0..=rng.below(5) {
+    base = magnet("m{number}", up_to(edit rng, 35) + 5, up_to(edit rng, 100) + 1)
+    figures.instruments.push(Instrument { ..base, capacity: 40, boil_off: up_to(edit rng, 6) })
+  }
+
+  figures
 }

@@ -1,0 +1,166 @@
+// Finds fills that keep chosen instruments cold on chosen days.
+//
+// Large fills lose the least in transfer, but can leave nothing in the store for the next
+// instrument. No one size suits every shortage, so a few policies are tried in turn.
+import ./cryostat { draw_for }
+import ./department { Instrument, Positive }
+import ./ledger { Ledger }
+import ./units { Liters }
+
+// A promise to keep an instrument cold from the day `first` through the day `last`.
+pub data Hold { instrument: Size, first: Int, last: Int }
+
+// All but the last wait until the day on which an instrument would fall below its minimum.
+type Policy =
+  | brim              // fill a magnet to the top, and an experiment for its run
+  | ration(Positive)  // fill for at most this many days
+  | shared            // fill for as long as the store can carry everyone
+  | early             // share out a delivery as it comes, before it can boil away in the store
+
+// Those that tend to take fewer fills come first.
+const policies: List<Policy> = [:brim, :shared, :ration(28), :early, :ration(7), :ration(3)]
+
+pub spec fn is_kept(ledger: Ledger, hold: Hold) -> Bool {
+  hold.instrument < ledger.department.instruments.size and every n in 1..ledger.days.size {
+    if hold.first <= n <= hold.last {
+      ledger.days[n].entries[hold.instrument].closing
+        >= ledger.department.instruments[hold.instrument].minimum
+    }
+  }
+}
+
+// Completes a new ledger so that it keeps every hold and ends with `reserve` in the store, or
+// returns none if no policy does. Nothing gets a fill outside its holds.
+pub fn keep_cold(opening: Ledger, holds: [Hold], reserve: Liters = 0) -> Ledger? {
+  require opening.today() == 1
+  require holds.all(hold => hold.instrument < opening.department.instruments.size)
+  claim if result is some(ledger) {
+    ledger.department == opening.department
+      and ledger.is_complete()
+      and ledger.latest().store >= reserve
+      and every hold in holds { is_kept(ledger, hold) }
+  }
+
+  for policy in policies {
+    ledger = follow(policy, opening, holds) else continue
+    if ledger.latest().store >= reserve { return ledger }
+  }
+
+  none
+}
+
+fn follow(policy: Policy, opening: Ledger, holds: [Hold]) -> Ledger? {
+  require opening.today() == 1
+  require holds.all(hold => hold.instrument < opening.department.instruments.size)
+  claim if result is some(ledger) {
+    ledger.department == opening.department
+      and ledger.is_complete()
+      and every hold in holds { is_kept(ledger, hold) }
+  }
+
+  var ledger = opening
+  while not ledger.is_complete() {
+    invariant ledger.department == opening.department
+    invariant every hold in holds { is_kept(ledger, hold) }
+
+    ledger.record(orders_for(policy, ledger, holds)) catch _ { return none }
+  }
+
+  ledger
+}
+
+// Today's orders are enough for the hold.
+spec fn covers(orders: [Liters], ledger: Ledger, hold: Hold) -> Bool {
+  at = hold.instrument
+  instruments = ledger.department.instruments
+  if not hold.first <= ledger.today() <= hold.last { return true }
+  at < orders.size
+    and at < instruments.size
+    and ledger.level(at) + orders[at] - instruments[at].boil_off >= instruments[at].minimum
+}
+
+fn orders_for(policy: Policy, ledger: Ledger, holds: [Hold]) -> List<Liters> {
+  claim result.size == ledger.department.instruments.size
+  claim every hold in holds { covers(result, ledger, hold) }
+
+  instruments = ledger.department.instruments
+  today = ledger.today()
+  fills_early = policy is :early and (today == 1 or ledger.department.delivered_on(today) > 0)
+  var orders = List.filled(instruments.size, Liters.units(0)), common_reach: Int? = none
+  for done, hold in holds {
+    invariant orders.size == instruments.size and every order in orders { order >= 0 }
+    invariant if common_reach is some(known) { known >= 1 }
+    invariant every earlier in holds[..done] { covers(orders, ledger, earlier) }
+
+    if not hold.first <= today <= hold.last { continue }
+    instrument = instruments[hold.instrument]
+    level = ledger.level(hold.instrument)
+    if shortfall(instrument, level, 1) == 0 and not fills_early { continue }
+
+    days_left = hold.last - today + 1
+    days = match policy {
+      :brim => days_left
+      :ration(most) => min(most, days_left)
+      :shared | :early => {
+        most = common_reach else reach(ledger, holds, fills_early)
+        common_reach = most
+        min(most, days_left)
+      }
+    }
+
+    room = instrument.capacity - level
+    to_brim = policy is :brim and instrument.is_magnet()
+    orders[hold.instrument] = if to_brim {
+      room
+    } else {
+      min(shortfall(instrument, level, days), room)
+    }
+  }
+
+  orders
+}
+
+// What an instrument at this level lacks to stay safe for so many days.
+fn shortfall(instrument: Instrument, level: Liters, days: Int) -> Liters {
+  claim if days >= 1 { level + result - instrument.boil_off >= instrument.minimum }
+
+  max(instrument.minimum + instrument.boil_off * days - level, 0)
+}
+
+// The most days, counting today, for which the liquid on hand should keep every hold. It's at
+// least 1, and the ledger refuses the fills if even that is too many.
+fn reach(ledger: Ledger, holds: [Hold], empties_store: Bool) -> Int {
+  claim result >= 1
+
+  available = ledger.available()
+  store_loss: Liters = if empties_store { 0 } else { ledger.department.store.boil_off }
+  var low = 1, high = ledger.department.last_day() - ledger.today() + 1
+  while low < high {
+    days = (low + high + 1) / 2
+    needed = holds.sum(hold => estimate(ledger, hold, days)) + store_loss * (days - 1)
+    if needed <= available { low = days } else { high = days - 1 }
+  }
+
+  low
+}
+
+// About how much a hold will draw in the next days. It's exact if transfers lose nothing and the
+// hold has begun.
+fn estimate(ledger: Ledger, hold: Hold, days: Int) -> Liters {
+  today = ledger.today()
+  first = max(hold.first, today)
+  last = min(hold.last, today + days - 1)
+  if last < first { return 0 }
+
+  instrument = ledger.department.instruments[hold.instrument]
+  coasted = ledger.level(hold.instrument) - instrument.boil_off * (first - today)
+  level: Liters = if first > today and coasted < instrument.minimum { 0 } else { coasted }
+  lacking = shortfall(instrument, level, last - first + 1)
+  if lacking == 0 { return 0 }
+
+  transfer = ledger.department.transfer
+  cooling: Liters = if level == 0 { instrument.cooldown } else { 0 }
+  largest_fill = instrument.capacity - min(level, instrument.minimum)
+  further_fills = lacking.units.ceil_div(largest_fill.units) - 1
+  draw_for(transfer, lacking + cooling) + transfer.loss_per_fill * further_fills
+}

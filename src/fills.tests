@@ -1,0 +1,67 @@
+import ./department { Delivery, Department }
+import ./model
+import ./samples { experiment, lossless, magnet, plain }
+
+fn keep_all(figures: Department, reserve: Liters = 0) -> Ledger? {
+  holds =
+    List.filled_by(figures.instruments.size, instrument => Hold { instrument, first: 1, last: 14 })
+  keep_cold(Ledger(figures), holds, reserve)
+}
+
+// Each fill's day, instrument and draw.
+fn listed(found: Ledger?) -> Text {
+  ledger = found else return "impossible"
+  var fills = List<Text>()
+  for number, day in ledger.days {
+    for at, entry in day.entries {
+      if not entry.is_fill() { continue }
+      liters = entry.drawn.text().without_trailing_zeros()
+      fills.push("{number} {ledger.department.instruments[at].name} {liters}")
+    }
+  }
+
+  fills.join(", ")
+}
+
+test "with plenty, a magnet is filled to the top on the day that it's due" {
+  expect listed(keep_all(plain(500, [magnet("a", 13)]))) == "4 a 90"
+}
+
+test "a reserve makes fills smaller" {
+  expect listed(keep_all(plain(500, [magnet("a", 13)]), 489)) == "4 a 11"
+  expect listed(keep_all(plain(500, [magnet("a", 13)]), 489.001)) == "impossible"
+}
+
+test "a short store is shared until the delivery" {
+  var figures = plain(8, [magnet("a", 10), magnet("b", 12)])
+  figures.deliveries = [Delivery { day: 6, liters: 18 }]
+  expect listed(keep_all(figures)) == "1 a 5, 3 b 3, 6 a 9, 6 b 9"
+  figures.store.level = 7.999
+  expect listed(keep_all(figures)) == "impossible"
+}
+
+test "helium that would boil away in the store is moved early" {
+  var figures = plain(6, [magnet("a", 20)])
+  figures.store.boil_off = 1
+  figures.transfer.loss_per_fill = 2
+  expect listed(keep_all(figures)) == "1 a 6"
+}
+
+test "a magnet can live on its own gas" {
+  var figures = plain(0, [magnet("a", 13)])
+  figures.labs[0].recovery_percent = 100
+  expect keep_all(figures) is not none
+  figures.liquefier.delay_days = 4
+  expect keep_all(figures) is none
+}
+
+test "an experiment is cooled, and gets just enough for its run" {
+  opening = Ledger(plain(500, [experiment("x", 3, 5)]))
+  expect listed(keep_cold(opening, [Hold { instrument: 0, first: 3, last: 7 }])) == "3 x 35"
+}
+
+test "without losses, fills are found whenever any exist" (seed: u32) {
+  figures = lossless(seed)
+  everyone = List.filled_by(figures.instruments.size, at => at)
+  expect (keep_all(figures) is not none) == model.can_keep(figures, everyone)
+}
