@@ -121,7 +121,7 @@ fn orders_for(policy: Policy, ledger: Ledger, holds: [Hold]) -> List<Liters> {
 }
 
 // What an instrument at this level lacks to stay safe for so many days.
-fn shortfall(instrument: Instrument, level: Liters, days: Int) -> Liters {
+pub fn shortfall(instrument: Instrument, level: Liters, days: Int) -> Liters {
   claim if days >= 1 { level + result - instrument.boil_off >= instrument.minimum }
 
   max(instrument.minimum + instrument.boil_off * days - level, 0)

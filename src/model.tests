@@ -20,3 +20,18 @@ pub fn can_keep(figures: Department, kept: [Int]) -> Bool {
 
   true
 }
+
+// The least cooldown, in milliliters, of any set of magnets whose loss saves the rest.
+pub fn cheapest_loss(figures: Department) -> Int {
+  var cheapest = Int.max_value()
+  for subset in 0..1 << figures.instruments.size {
+    var kept = List<Int>(), cost = 0
+    for at, each in figures.instruments {
+      if ((subset >> at) & 1) == 1 { kept.push(at) } else { cost += each.cooldown.units }
+    }
+
+    if can_keep(figures, kept) { cheapest = min(cheapest, cost) }
+  }
+
+  cheapest
+}

@@ -1,0 +1,77 @@
+// Decides which magnets stay cold. Experiments have no part in it.
+import ./fills { Hold, shortfall }
+import ./schedule { Schedule }
+import ./units { Liters }
+
+pub data Choice {
+  schedule: Schedule,
+  is_cut_short: Bool,  // the trials ran out, so a cheaper choice may exist
+}
+
+// A point in the search, at which the first `decided` magnets have each been kept or given up.
+data Branch {
+  decided: Size = 0,
+  kept: List<Hold>,
+  cooldown: Liters = 0,  // of those given up
+  given_up: Int = 0,
+}
+
+fn Branch.beats(self, best: Branch?) -> Bool {
+  other = best else return true
+  (@cooldown, @given_up) < (other.cooldown, other.given_up)
+}
+
+// Keeps as many of the cold magnets as it can for the whole plan, giving up the set that costs the
+// least to cool again. That's a knapsack problem, so it's a branch-and-bound search. Its first
+// answer is the greedy one, which it always finishes, and it improves on that until it has tried
+// `max_trials` sets.
+pub fn choose(empty: Schedule, max_trials: Int) -> Choice {
+  claim result.schedule.ledger.department == empty.ledger.department
+
+  (safe, needy) = whole_plan_holds(empty)
+  if empty.adding(safe + needy) is some(schedule) {
+    return Choice { schedule, is_cut_short: false }
+  }
+
+  var open: List<Branch> = [Branch { kept: safe }], best: Branch? = none, trials = 0
+  while best is none or trials < max_trials {
+    branch = open.pop() else break
+    if not branch.beats(best) { continue }
+    hold = needy.get(branch.decided) else {
+      best = branch
+      continue
+    }
+
+    decided = branch.decided + 1
+    cooldown = branch.cooldown + empty.ledger.department.instruments[hold.instrument].cooldown
+    open.push(Branch { ..branch, decided, cooldown, given_up: branch.given_up + 1 })
+
+    kept = branch.kept + [hold]
+    trials += 1
+    if empty.adding(kept) is not none { open.push(Branch { ..branch, decided, kept }) }
+  }
+
+  is_cut_short = open.any(branch => branch.beats(best))
+  winner = best else panic("giving up every needy magnet is always an answer")
+  schedule = empty.adding(winner.kept) else panic("these holds were tried, or need no fills")
+  Choice { schedule, is_cut_short }
+}
+
+// A hold for each cold magnet that needs no fill, and one for each that does. Of the latter, those
+// that save the most cooldown for each liter come first.
+fn whole_plan_holds(schedule: Schedule) -> (List<Hold>, List<Hold>) {
+  instruments = schedule.ledger.department.instruments
+  last = schedule.ledger.department.last_day()
+  needs = instruments.map(each => shortfall(each, each.level, last))
+  var safe = List<Hold>(), needy = List<Hold>()
+  for at, each in instruments {
+    if not each.is_magnet() or each.level == 0 { continue }
+    hold = Hold { instrument: at, first: 1, last }
+    if needs[at] == 0 { safe.push(hold) } else { needy.push(hold) }
+  }
+
+  needy.sort_by(
+    hold => -F64(instruments[hold.instrument].cooldown.units) / F64(needs[hold.instrument].units)
+  )
+  (safe, needy)
+}
