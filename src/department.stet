@@ -21,7 +21,11 @@ pub data Department {
 pub Department is Json
 
 // The department's shared liquid.
-pub data Store { level: Volume, boil_off: Volume }
+pub data Store {
+  level: Volume,
+  boil_off: Volume,
+  reserve: Volume = 0,  // to be left at the end, unless a cold magnet needs it
+}
 
 pub data Delivery { day: Positive, liters: Volume }
 

@@ -145,6 +145,11 @@ pub fn Ledger.latest(self) -> read Day { @days[@days.size - 1] }
 
 pub fn Ledger.level(self, instrument: Size) -> Liters { @latest().entries[instrument].closing }
 
+// It's 0 for an instrument that was warm to begin with.
+pub fn Ledger.first_warm_day(self, instrument: Size) -> Size? {
+  @days.find_where(day => day.entries[instrument].closing == 0)
+}
+
 // The liquefier takes all the gas that has waited long enough, up to its daily limit.
 fn Ledger.intake(self) -> Liters {
   liquefier = @department.liquefier

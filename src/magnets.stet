@@ -75,3 +75,56 @@ fn whole_plan_holds(schedule: Schedule) -> (List<Hold>, List<Hold>) {
   )
   (safe, needy)
 }
+
+// Spends what's left on the magnets that would end the plan warm, the dearest first. Each is kept
+// cold for as long as it can be, since more helium may yet turn up. Then each is cooled again on
+// the first day from which it can stay cold without touching the reserve.
+pub fn salvage(edit schedule: Schedule) {
+  claim schedule.ledger.department == old schedule.ledger.department
+
+  for magnet in ending_warm(schedule) { prolong(edit schedule, magnet) }
+  for magnet in ending_warm(schedule) { cool_again(edit schedule, magnet) }
+}
+
+fn ending_warm(schedule: Schedule) -> List<Size> {
+  instruments = schedule.ledger.department.instruments
+  var warm = List<Size>()
+  for at, each in instruments {
+    if each.is_magnet() and schedule.ledger.level(at) == 0 { warm.push(at) }
+  }
+
+  warm.sorted_by(at => -instruments[at].cooldown.units)
+}
+
+fn prolong(edit schedule: Schedule, magnet: Size) {
+  claim schedule.ledger.department == old schedule.ledger.department
+
+  warm_on = schedule.ledger.first_warm_day(magnet) else return
+  if warm_on == 0 { return }
+
+  var low = warm_on - 1, high = schedule.ledger.department.last_day(), longest = schedule
+  while low < high {
+    last = (low + high + 1) / 2
+    if schedule.adding([Hold { instrument: magnet, first: 1, last }]) is some(longer) {
+      low = last
+      longest = longer
+    } else {
+      high = last - 1
+    }
+  }
+
+  schedule = longest
+}
+
+fn cool_again(edit schedule: Schedule, magnet: Size) {
+  claim schedule.ledger.department == old schedule.ledger.department
+
+  warm_on = schedule.ledger.first_warm_day(magnet) else return
+  last = schedule.ledger.department.last_day()
+  reserve = schedule.ledger.department.store.reserve
+  for first in warm_on + 1..=last {
+    cooled = schedule.adding([Hold { instrument: magnet, first, last }], reserve) else continue
+    schedule = cooled
+    return
+  }
+}
