@@ -58,7 +58,7 @@ fn follow(policy: Policy, opening: Ledger, holds: [Hold]) -> Ledger? {
       and every hold in holds { is_kept(ledger, hold) }
   }
 
-  var ledger = opening
+  var ledger = copy opening
   while not ledger.is_complete() {
     invariant ledger.department == opening.department
     invariant every hold in holds { is_kept(ledger, hold) }

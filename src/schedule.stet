@@ -25,7 +25,7 @@ pub fn Schedule.adding(self, more: [Hold], reserve: Liters = 0) -> Schedule? {
       and larger.ledger.latest().store >= reserve
   }
 
-  holds = @holds + more
+  holds = copy @holds + more
   ledger = try keep_cold(@opening, holds, reserve)
-  Schedule { holds, ledger, opening: @opening }
+  Schedule { holds, ledger, opening: copy @opening }
 }
