@@ -51,3 +51,44 @@ pub fn lossless(seed: u32) -> Department {
 
   figures
 }
+
+// A department with some of everything: losses, recovery, experiments and warm instruments.
+pub fn varied(seed: u32) -> Department {
+  var figures = lossless(seed), rng = random.new(Int(seed) + 1)
+  figures.weeks = 2 + rng.below(2)
+  figures.store.boil_off = up_to(edit rng, 2)
+  figures.store.reserve = up_to(edit rng, 30)
+  figures.transfer = Transfer {
+    loss_per_fill: up_to(edit rng, 3),
+    loss_percent: Hundredths.units(rng.below(2000)),
+  }
+
+  figures.liquefier = Liquefier {
+    gas: up_to(edit rng, 50),
+    delay_days: 1 + rng.below(8),
+    daily_limit: up_to(edit rng, 30),
+    yield_percent: Hundredths.units(5000 + rng.below(5001)),
+  }
+
+  for edit lab in figures.labs { lab.recovery_percent = Hundredths.units(rng.below(10_001)) }
+  for number in 0..rng.below(4) {
+    base = experiment("x{number}", 1 + rng.below(7), 1 + rng.below(8))
+    figures.instruments.push(Instrument {
+      ..base,
+      level: up_to(edit rng, 40),
+      boil_off: up_to(edit rng, 9),
+    })
+  }
+
+  for edit each in figures.instruments {
+    if rng.below(2) == 0 { each.lab = "B" }
+    match rng.below(12) {
+      0 | 1 => each.level = 0
+      2 => each.boil_off = 0
+      else => {}
+    }
+  }
+
+  rng.shuffle(edit figures.instruments)
+  figures
+}

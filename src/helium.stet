@@ -1,0 +1,99 @@
+// Rations a department's liquid helium. This is the library's entry point: give `plan` a
+// Department, and read the Plan through its methods.
+import ./accounts { Account, account_of }
+import ./cryostat { Entry }
+import ./department { Department, Positive }
+import ./experiments { Booking }
+import ./ledger { Ledger }
+import ./magnets
+import ./schedule { Schedule }
+
+// Enough to finish the search for any twelve magnets.
+pub const default_max_trials = 10_000
+
+// An `instrument` here is a position in `ledger.department.instruments`.
+pub type Plan {
+  pub readonly ledger: Ledger,
+  pub readonly bookings: List<Booking>,
+  pub readonly is_cut_short: Bool,  // the search for the cheapest magnets to warm ran out of trials
+}
+  claim @ledger.days.size == @ledger.department.weeks * 7 + 1
+  // An experiment with dates starts no earlier than it asked to, and is safely cold on all of them.
+  claim every booking in @bookings {
+    if booking.start_day is some(start) {
+      booking.request.start_day <= start
+        and start + booking.request.days <= @ledger.days.size
+        and booking.instrument < @ledger.department.instruments.size
+        and every n in start..start + booking.request.days {
+          @ledger.days[n].entries[booking.instrument].closing
+            >= @ledger.department.instruments[booking.instrument].minimum
+        }
+    }
+  }
+
+// Fails only if the figures contradict each other. A shortage, however bad, still has a plan.
+pub fn plan(department: Department, max_trials: Positive = default_max_trials) -> Plan {
+  claim if succeeds { result.ledger.department == department }
+
+  choice = magnets.choose(Schedule(department), max_trials)
+  var schedule = choice.schedule
+  magnets.salvage(edit schedule)
+  bookings = experiments.book_all(edit schedule)
+  Plan { ledger: schedule.ledger, bookings, is_cut_short: choice.is_cut_short }
+}
+
+pub data Fill { day: Size, instrument: Size, entry: Entry }
+
+// In order of their days.
+pub fn Plan.fills(self) -> List<Fill> {
+  claim every n, day in @ledger.days {
+    every at, entry in day.entries {
+      if entry.drawn > 0 { result.has(Fill { day: n, instrument: at, entry }) }
+    }
+  }
+
+  var fills = List<Fill>()
+  for day, record in @ledger.days {
+    for instrument, entry in record.entries {
+      if entry.is_fill() { fills.push(Fill { day, instrument, entry }) }
+    }
+  }
+
+  fills
+}
+
+pub data Warming { day: Size, instrument: Size }
+
+// In order of their days. It includes experiments that run dry while they're idle.
+pub fn Plan.warmings(self) -> List<Warming> {
+  // Whatever starts a day with liquid, and ends it below its minimum, is listed.
+  claim every n in 1..@ledger.days.size {
+    every at, entry in @ledger.days[n].entries {
+      if entry.opening > 0 and entry.closing < @ledger.department.instruments[at].minimum {
+        result.has(Warming { day: n, instrument: at })
+      }
+    }
+  }
+
+  var warmings = List<Warming>()
+  for day, record in @ledger.days {
+    for instrument, entry in record.entries {
+      if entry.is_warming() { warmings.push(Warming { day, instrument }) }
+    }
+  }
+
+  prove every n, day in @ledger.days {
+    every at, entry in day.entries {
+      if entry.is_warming() { warmings.has(Warming { day: n, instrument: at }) }
+    }
+  }
+
+  warmings
+}
+
+// The experiments that start late, or not at all.
+pub fn Plan.postponed(self) -> List<Booking> { @bookings.filter(booking => booking.is_postponed()) }
+
+pub fn Plan.accounts(self) -> List<Account> {
+  List.filled_by(@ledger.department.labs.size, lab => account_of(@ledger, lab))
+}

@@ -1,0 +1,120 @@
+import ./samples { experiment, magnet, plain, varied }
+
+// What happens to someone who carries out a list of fills. Volumes are in milliliters.
+data Replay {
+  store: Int,
+  levels: List<List<Int>>,  // by day, and then by instrument
+  warmings: List<Warming> = [],
+  returned: Map<Text, Int> = Map(),
+}
+
+// Pours each fill's draw by README.md's rules, with none of the ledger's code.
+fn replay(figures: Department, fills: [Fill]) -> Replay {
+  var levels = figures.instruments.map(each => each.level.units)
+  var seen = Replay { store: figures.store.level.units, levels: [levels] }
+  var ready = 0
+  var ready_on = Map.of_pairs([(Int(figures.liquefier.delay_days), figures.liquefier.gas.units)])
+  for day in 1..=figures.weeks * 7 {
+    ready += ready_on.get(day) else 0
+    intake = min(ready, figures.liquefier.daily_limit.units)
+    ready -= intake
+    seen.store += intake * figures.liquefier.yield_percent.units / 10_000
+    for delivery in figures.deliveries {
+      if delivery.day == day { seen.store += delivery.liters.units }
+    }
+
+    for at, each in figures.instruments {
+      before = levels[at]
+      drawn = fills
+        .filter(fill => fill.day == day and fill.instrument == at)
+        .sum(fill => fill.entry.drawn.units)
+      if drawn > 0 {
+        sent = drawn - figures.transfer.loss_per_fill.units
+        levels[at] += sent * (10_000 - figures.transfer.loss_percent.units) / 10_000
+        if before == 0 { levels[at] -= each.cooldown.units }
+        seen.store -= drawn
+        expect seen.store >= 0 and before < levels[at] <= each.capacity.units
+      }
+
+      levels[at] -= each.boil_off.units
+      if levels[at] < each.minimum.units {
+        expect drawn == 0
+        if before > 0 { seen.warmings.push(Warming { day, instrument: at }) }
+        levels[at] = 0
+      }
+
+      lab = figures.labs.first_where(one => one.name == each.lab) else panic("no such lab")
+      returned = (before + drawn - levels[at]) * lab.recovery_percent.units / 10_000
+      seen.returned.get_or_insert(lab.name, 0) += returned
+      ready_on.get_or_insert(day + figures.liquefier.delay_days, 0) += returned
+    }
+
+    seen.store = max(0, seen.store - figures.store.boil_off.units)
+    seen.levels.push(levels)
+  }
+
+  seen
+}
+
+test "carrying out the listed fills gives just what the plan says" (seed: u32) {
+  figures = varied(seed)
+  made = plan(figures)
+  seen = replay(figures, made.fills())
+  expect made.ledger.days.map(day => day.entries.map(entry => entry.closing.units)) == seen.levels
+  expect made.ledger.latest().store.units == seen.store
+  expect made.warmings() == seen.warmings
+  for account in made.accounts() {
+    expect account.returned.units == (seen.returned.get(account.lab) else 0)
+  }
+}
+
+test "every experiment is booked or postponed, and gets no helium for nothing" (seed: u32) {
+  figures = varied(seed)
+  made = plan(figures)
+  for at, each in figures.instruments {
+    roles =
+      made.bookings.filter(booking => booking.instrument == at).map(booking => booking.request)
+    if each.role is :experiment(request) {
+      expect roles == [request]
+    } else {
+      expect roles.is_empty()
+    }
+  }
+
+  for fill in made.fills() {
+    booking = made.bookings.first_where(each => each.instrument == fill.instrument) else continue
+    expect booking.start_day is some(start) and fill.day < start + booking.request.days
+    expect made.ledger.latest().store >= figures.store.reserve
+  }
+}
+
+test "no magnet loses a cold day to the experiments" (seed: u32) {
+  figures = varied(seed)
+  var alone = magnets.choose(Schedule(figures), default_max_trials).schedule
+  magnets.salvage(edit alone)
+  made = plan(figures)
+  for n, day in alone.ledger.days {
+    for at, each in figures.instruments {
+      if each.is_magnet() and day.entries[at].closing > 0 {
+        expect made.ledger.days[n].entries[at].closing > 0
+      }
+    }
+  }
+}
+
+test "while a magnet is warm, spare helium isn't given to an experiment" {
+  made = plan(plain(400, [magnet("m", 0, 500), experiment("x", 1, 5)]))
+  expect made.fills().is_empty() and made.postponed().map(each => each.start_day) == [none]
+}
+
+test "a department with no instruments has an empty plan" {
+  made = plan(plain(5, []))
+  expect made.fills().is_empty() and made.warmings().is_empty() and made.ledger.latest().store == 5
+}
+
+test "gas that takes forever to liquefy is never spent" {
+  var figures = plain(0, [magnet("m", 20)])
+  figures.liquefier.gas = 1000
+  figures.liquefier.delay_days = Int.max_value()
+  expect plan(figures).warmings() == [Warming { day: 11, instrument: 0 }]
+}
