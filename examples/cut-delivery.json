@@ -1,6 +1,6 @@
 {
   "weeks": 4,
-  "store": { "level": 60, "boil_off": 0.5 },
+  "store": { "level": 60, "boil_off": 0.5, "reserve": 100 },
   "deliveries": [{ "day": 15, "liters": 400 }],
   "transfer": { "loss_per_fill": 2, "loss_percent": 5 },
   "liquefier": { "delay_days": 5, "daily_limit": 8, "yield_percent": 95 },

@@ -16,10 +16,6 @@ pub data Day {
   gas: Liters,           // at the end of the day
 }
 
-pub fn Day.drawn(self) -> Liters { @entries.sum(entry => entry.drawn) }
-
-pub fn Day.vented(self) -> Liters { @entries.sum(entry => entry.vented) }
-
 pub fn Day.in_instruments(self) -> Liters { @entries.sum(entry => entry.closing) }
 
 pub spec fn Day.held(self) -> Liters { @store + @gas + @entries.sum(entry => entry.closing) }
