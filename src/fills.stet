@@ -137,11 +137,22 @@ fn reach(ledger: Ledger, holds: [Hold], empties_store: Bool) -> Int {
   var low = 1, high = ledger.department.last_day() - ledger.today() + 1
   while low < high {
     days = (low + high + 1) / 2
-    needed = holds.sum(hold => estimate(ledger, hold, days)) + store_loss * (days - 1)
-    if needed <= available { low = days } else { high = days - 1 }
+    budget = available - store_loss * (days - 1)
+    if affords(budget, ledger, holds, days) { low = days } else { high = days - 1 }
   }
 
   low
+}
+
+// Stops as soon as the budget is spent, since the estimates' total could overflow.
+fn affords(budget: Liters, ledger: Ledger, holds: [Hold], days: Int) -> Bool {
+  var left = budget
+  for hold in holds {
+    left -= estimate(ledger, hold, days)
+    if left < 0 { return false }
+  }
+
+  true
 }
 
 // About how much a hold will draw in the next days. It's exact if transfers lose nothing and the

@@ -1,4 +1,4 @@
-import ./department { Delivery, Department }
+import ./department { Delivery, Department, Instrument }
 import ./model
 import ./samples { experiment, lossless, magnet, plain }
 
@@ -64,4 +64,13 @@ test "without losses, fills are found whenever any exist" (seed: u32) {
   figures = lossless(seed)
   everyone = List.filled_by(figures.instruments.size, at => at)
   expect (keep_all(figures) is not none) == model.can_keep(figures, everyone)
+}
+
+test "the largest needs don't overflow" {
+  huge = Instrument { ..magnet("m", 10), capacity: 10_000_000, boil_off: 9_000_000 }
+  var figures = plain(10_000_000, List.filled_by(1000, at => Instrument { ..huge, name: "m{at}" }))
+  figures.weeks = 52
+  figures.transfer.loss_percent = 99.99
+  holds = List.filled_by(1000, instrument => Hold { instrument, first: 1, last: 364 })
+  expect keep_cold(Ledger(figures), holds) is none
 }
