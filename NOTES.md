@@ -5,6 +5,8 @@
   take the safer reading: no, not until every magnet is cold again for the rest of the plan.
 - **What does a lab's credit buy?** SPEC.md doesn't say. Here it buys an earlier turn for the lab's
   experiments. It is never a claim on liquid, and it has no say over magnets.
+- **How much should be left when the plan ends?** SPEC.md protects magnets only within the plan. We
+  let the user set a reserve, which is 0 unless they do.
 
 ## Rules that must always hold
 1. Every milliliter is accounted for: what we began with, plus deliveries, is what we hold, plus
@@ -15,3 +17,26 @@
 5. Nothing goes below its minimum without being listed as warmed.
 6. An experiment that is given dates is cold on all of them. Any other is listed as postponed.
 7. A lab is credited with exactly the gas that it returns.
+
+## Other rules
+- A day runs in this order: deliveries and the liquefier's output, then fills, then boil-off.
+- Transfer losses round up to a milliliter. Recovery and the liquefier's yield round down.
+- Gas from transfer and cooling is recovered at the lab's rate. The store's own boil-off is lost.
+- Gas on hand at the start waits the liquefier's whole delay, and is credited to no lab.
+- The store has no capacity, since deliveries come in their own vessels.
+- An instrument is warmed on the day that it would end below its minimum, and all that it holds
+  becomes gas. Nothing is warmed early for the sake of its helium.
+- The magnets given up are those with the least total cooldown that the search finds. A tie gives
+  up fewer magnets, and of two alike, the one that's listed later.
+- A magnet that's given up stays cold for as long as spare helium lasts, the dearest to cool first.
+- A warm magnet is cooled on the first day from which it can stay cold to the end of the plan,
+  however near that is, without harming a cold one or touching the reserve.
+- A lab's credit is what it began with, plus the gas that it returns over the whole plan, less what
+  its experiments draw. It can be negative. Fills for magnets are free.
+- Experiments take turns by their lab's credit, which is worked out again after each turn. A tie
+  goes to the earlier start, and then to the one that's listed first.
+- A run is never split or shortened. It gets the earliest start from which all of it can be supplied.
+- A waiting experiment is kept cold unless cooling it again draws less. It gets no fill after its run.
+- A run that needs no fill goes ahead, even if a magnet is warm or the reserve is short.
+- A delivery after the plan's last day is ignored. A request for a run that ends after it is refused.
+- Unknown fields and repeated names are refused, as is a volume above 10,000,000 L.

@@ -8,7 +8,7 @@ import ./ledger { Ledger }
 import ./magnets
 import ./schedule { Schedule }
 
-// Enough to finish the search for any twelve magnets.
+// Enough to finish the search for any thirteen magnets.
 pub const default_max_trials = 10_000
 
 // An `instrument` here is a position in `ledger.department.instruments`.
