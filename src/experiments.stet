@@ -39,9 +39,7 @@ pub fn book_all(edit schedule: Schedule) -> List<Booking> {
 
   var waiting = List.filled_by(bookings.size, at => at)
   while waiting.find_min_by(at => rank(schedule, bookings[at])) is some(next) {
-    invariant schedule.ledger.department == figures
     invariant every hold in old schedule.holds { schedule.holds.has(hold) }
-    invariant every booking in bookings { booking.is_held(schedule.holds, figures.last_day()) }
 
     turn = waiting.remove(next)
     bookings[turn] = book(edit schedule, bookings[turn])

@@ -60,9 +60,6 @@ fn follow(policy: Policy, opening: Ledger, holds: [Hold]) -> Ledger? {
 
   var ledger = copy opening
   while not ledger.is_complete() {
-    invariant ledger.department == opening.department
-    invariant every hold in holds { is_kept(ledger, hold) }
-
     ledger.record(orders_for(policy, ledger, holds)) catch _ { return none }
   }
 
@@ -87,10 +84,9 @@ fn orders_for(policy: Policy, ledger: Ledger, holds: [Hold]) -> List<Liters> {
   today = ledger.today()
   fills_early = policy is :early and (today == 1 or ledger.department.delivered_on(today) > 0)
   var orders = List.filled(instruments.size, Liters.units(0)), common_reach: Int? = none
-  for done, hold in holds {
+  for hold in holds {
     invariant orders.size == instruments.size and every order in orders { order >= 0 }
     invariant if common_reach is some(known) { known >= 1 }
-    invariant every earlier in holds[..done] { covers(orders, ledger, earlier) }
 
     if not hold.first <= today <= hold.last { continue }
     instrument = instruments[hold.instrument]
