@@ -17,8 +17,17 @@ type Policy =
   | shared            // fill for as long as the store can carry everyone
   | early             // share out a delivery as it comes, before it can boil away in the store
 
-// Those that tend to take fewer fills come first.
-const policies: List<Policy> = [:brim, :shared, :ration(28), :early, :ration(7), :ration(3)]
+// Those that tend to take fewer fills come first. The last makes sure that a magnet is never lost
+// if simply filling it each morning would have done.
+const policies: List<Policy> = [
+  :brim,
+  :shared,
+  :ration(28),
+  :early,
+  :ration(7),
+  :ration(3),
+  :ration(1),
+]
 
 pub spec fn is_kept(ledger: Ledger, hold: Hold) -> Bool {
   hold.instrument < ledger.department.instruments.size and every n in 1..ledger.days.size {

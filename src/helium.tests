@@ -1,4 +1,7 @@
-import ./samples { experiment, magnet, plain, varied }
+import ./department { Instrument }
+import ./model
+import ./samples { experiment, magnet, plain }
+import ./units { Liters }
 
 // What happens to someone who carries out a list of fills. Volumes are in milliliters.
 data Replay {
@@ -57,7 +60,7 @@ fn replay(figures: Department, fills: [Fill]) -> Replay {
 }
 
 test "carrying out the listed fills gives just what the plan says" (seed: u32) {
-  figures = varied(seed)
+  figures = samples.drawn(seed)
   made = plan(figures)
   seen = replay(figures, made.fills())
   expect made.ledger.days.map(day => day.entries.map(entry => entry.closing.units)) == seen.levels
@@ -69,7 +72,7 @@ test "carrying out the listed fills gives just what the plan says" (seed: u32) {
 }
 
 test "every experiment is booked or postponed, and gets no helium for nothing" (seed: u32) {
-  figures = varied(seed)
+  figures = samples.drawn(seed)
   made = plan(figures)
   for at, each in figures.instruments {
     roles =
@@ -89,7 +92,7 @@ test "every experiment is booked or postponed, and gets no helium for nothing" (
 }
 
 test "no magnet loses a cold day to the experiments" (seed: u32) {
-  figures = varied(seed)
+  figures = samples.drawn(seed)
   var alone = magnets.choose(Schedule(figures), default_max_trials).schedule
   magnets.salvage(edit alone)
   made = plan(figures)
@@ -100,6 +103,43 @@ test "no magnet loses a cold day to the experiments" (seed: u32) {
       }
     }
   }
+}
+
+fn warms_a_magnet(figures: Department) -> Bool {
+  plan(figures).warmings().any(warming => figures.instruments[warming.instrument].role is :magnet)
+}
+
+// Scales the store and the deliveries.
+fn with_supply(take figures: Department, percent: Int) -> Department {
+  figures.store.level = Liters.units(figures.store.level.units * percent / 100)
+  for edit delivery in figures.deliveries {
+    delivery.liters = Liters.units(delivery.liters.units * percent / 100)
+  }
+
+  figures
+}
+
+test "no magnet is warmed if a fill each morning would keep them all cold" (seed: u32) {
+  figures = samples.drawn(seed)
+  for percent in 0..=1000 by 5 {
+    if not model.daily_fills_suffice(with_supply(figures, percent)) { continue }
+
+    // This supply is only just enough, which is where a planner is likeliest to fail.
+    expect not warms_a_magnet(with_supply(figures, percent))
+    expect not warms_a_magnet(with_supply(figures, percent * 2))
+    return
+  }
+}
+
+test "a magnet that only daily fills can save is saved" {
+  thirsty = Instrument { ..magnet("m", 10), capacity: 29, boil_off: 5 }
+  var figures = plain(128, [thirsty])
+  figures.weeks = 3
+  figures.store.boil_off = 5
+  figures.transfer.loss_per_fill = 1
+  figures.liquefier.delay_days = 6
+  figures.labs[0].recovery_percent = 100
+  expect model.daily_fills_suffice(figures) and not warms_a_magnet(figures)
 }
 
 test "while a magnet is warm, spare helium isn't given to an experiment" {

@@ -35,3 +35,42 @@ pub fn cheapest_loss(figures: Department) -> Int {
 
   cheapest
 }
+
+// Whether the cold magnets would last if each got just what it lacked every morning, and nothing
+// else got a fill. That pays a fill's loss as often as it can be paid, so it takes no planning.
+pub fn daily_fills_suffice(figures: Department) -> Bool {
+  (transfer, liquefier) = (figures.transfer, figures.liquefier)
+  var store = figures.store.level.units, levels = figures.instruments.map(each => each.level.units)
+  var ready = 0, returned_on: List<Int> = [liquefier.gas.units]
+  for day in 1..=figures.weeks * 7 {
+    if day >= liquefier.delay_days { ready += returned_on[day - liquefier.delay_days] }
+    intake = min(ready, liquefier.daily_limit.units)
+    ready -= intake
+    store += intake * liquefier.yield_percent.units / 10_000
+    store += figures.deliveries.filter(each => each.day == day).sum(each => each.liters.units)
+
+    returned_on.push(0)
+    for at, each in figures.instruments {
+      lacking = max(0, each.minimum.units + each.boil_off.units - levels[at])
+      var gas = each.boil_off.units
+      if lacking > 0 and each.role is :magnet and levels[at] > 0 {
+        sent = (lacking * 10_000).ceil_div(10_000 - transfer.loss_percent.units)
+        drawn = sent + transfer.loss_per_fill.units
+        store -= drawn
+        levels[at] += drawn
+        gas += drawn - lacking
+      } else if lacking > 0 {
+        gas = levels[at]
+      }
+
+      levels[at] -= gas
+      lab = figures.labs.first_where(one => one.name == each.lab) else panic("no such lab")
+      returned_on[day] += gas * lab.recovery_percent.units / 10_000
+    }
+
+    if store < 0 { return false }
+    store = max(0, store - figures.store.boil_off.units)
+  }
+
+  true
+}

@@ -92,3 +92,33 @@ pub fn varied(seed: u32) -> Department {
   rng.shuffle(edit figures.instruments)
   figures
 }
+
+// Like `varied`, but each loss and rate may be nil or severe, and the vessels differ in size.
+pub fn harsh(seed: u32) -> Department {
+  var figures = varied(seed), rng = random.new(Int(seed) + 2)
+  figures.store.level = up_to(edit rng, 300)
+  figures.store.boil_off *= [0, 1, 10][rng.below(3)]
+  figures.transfer.loss_per_fill *= [0, 1, 5][rng.below(3)]
+  figures.transfer.loss_percent *= [0, 1, 3][rng.below(3)]
+  figures.liquefier.daily_limit *= [0, 5, 100][rng.below(3)]
+  if rng.below(2) == 0 { figures.liquefier.yield_percent = 100 }
+  for edit lab in figures.labs {
+    lab.credit = up_to(edit rng, 100) - 50
+    if rng.below(2) == 0 { lab.recovery_percent = 100 }
+  }
+
+  for _ in 0..rng.below(4) {
+    figures.deliveries.push(Delivery { day: 1 + rng.below(21), liters: up_to(edit rng, 100) })
+  }
+
+  for edit each in figures.instruments {
+    each.capacity = max(each.level, each.minimum + each.boil_off) + up_to(edit rng, 30)
+  }
+
+  figures
+}
+
+// A test that calls this runs once with each kind.
+pub fn drawn(seed: u32) -> Department {
+  if each(true, false) { varied(seed) } else { harsh(seed) }
+}
