@@ -10,6 +10,12 @@ import ./units { Liters }
 // A promise to keep an instrument cold from the day `first` through the day `last`.
 pub data Hold { instrument: Size, first: Int, last: Int }
 
+pub spec fn is_promised(holds: [Hold], instrument: Int, day: Int) -> Bool {
+  any hold in holds {
+    hold.instrument == instrument and hold.first <= day <= hold.last
+  }
+}
+
 // All but the last wait until the day on which an instrument would fall below its minimum.
 type Policy =
   | brim              // fill a magnet to the top, and an experiment for its run

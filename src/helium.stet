@@ -6,7 +6,6 @@ import ./department { Department, Positive }
 import ./experiments { Booking }
 import ./ledger { Ledger }
 import ./magnets
-import ./schedule { Schedule }
 
 // Enough to finish the search for any thirteen magnets.
 pub const default_max_trials = 10_000
@@ -35,9 +34,13 @@ pub type Plan {
 pub fn plan(department: Department, max_trials: Positive = default_max_trials) -> Plan {
   claim if succeeds { result.ledger.department == department }
 
-  choice = magnets.choose(Schedule(department), max_trials)
+  // The experiments cost no magnet a day of the cold that it would have if none of them ran.
+  claim if succeeds {
+    result.ledger.keeps_cold_days_of(magnets.plan_alone(department, max_trials).schedule.ledger)
+  }
+
+  choice = magnets.plan_alone(department, max_trials)
   var schedule = choice.schedule
-  magnets.salvage(edit schedule)
   bookings = experiments.book_all(edit schedule)
   Plan { ledger: schedule.ledger, bookings, is_cut_short: choice.is_cut_short }
 }

@@ -1,4 +1,4 @@
-import ./department { Instrument }
+import ./department { Delivery, Instrument }
 import ./model
 import ./samples { experiment, magnet, plain }
 import ./units { Liters }
@@ -93,8 +93,7 @@ test "every experiment is booked or postponed, and gets no helium for nothing" (
 
 test "no magnet loses a cold day to the experiments" (seed: u32) {
   figures = samples.drawn(seed)
-  var alone = magnets.choose(Schedule(figures), default_max_trials).schedule
-  magnets.salvage(edit alone)
+  alone = magnets.plan_alone(figures, default_max_trials).schedule
   made = plan(figures)
   for n, day in alone.ledger.days {
     for at, each in figures.instruments {
@@ -103,6 +102,38 @@ test "no magnet loses a cold day to the experiments" (seed: u32) {
       }
     }
   }
+}
+
+// The experiments start warm here, since gas from a cold one could change which magnets are chosen.
+test "a magnet is cold whenever it would be in a department with no experiments" (seed: u32) {
+  figures = samples.drawn(seed)
+  protected = figures.instruments.filter(each => each.role is :magnet)
+  optional = figures.instruments
+    .filter(each => each.role is not :magnet)
+    .map(each => Instrument { ..each, level: 0 })
+  alone = plan(Department { ..figures, instruments: protected })
+  together = plan(Department { ..figures, instruments: protected + optional })
+  for n, day in alone.ledger.days {
+    for at, entry in day.entries {
+      if entry.closing > 0 { expect together.ledger.days[n].entries[at].closing > 0 }
+    }
+  }
+}
+
+// Cooling "off" returns gas, which pays for a fill to the brim that carries "m" through day 8. The
+// newcomer only fits if fills are smaller, and that mustn't bring the warming forward.
+test "neither an experiment nor a cooldown takes cold days that a magnet had by luck" {
+  off = Instrument { ..magnet("off", 0, 10), lab: "B", capacity: 10, boil_off: 0 }
+  var figures = plain(20, [Instrument { ..magnet("m", 13, 5), capacity: 15 }, off])
+  figures.store.boil_off = 1000
+  figures.deliveries = [Delivery { day: 4, liters: 1 }, Delivery { day: 13, liters: 48 }]
+  figures.labs[1].recovery_percent = 100
+  expect plan(figures).warmings() == [Warming { day: 9, instrument: 0 }]
+
+  figures.instruments.push(each(experiment("x", 13, 1), magnet("late", 0, 4)))
+  made = plan(figures)
+  expect made.warmings()[0] == Warming { day: 9, instrument: 0 }
+  expect made.ledger.days[13].entries[2].closing > 0
 }
 
 fn warms_a_magnet(figures: Department) -> Bool {

@@ -146,6 +146,19 @@ pub fn Ledger.first_warm_day(self, instrument: Size) -> Size? {
   @days.find_where(day => day.entries[instrument].closing == 0)
 }
 
+// Each magnet is at or above its minimum on every day that it ends cold in the other ledger.
+pub spec fn Ledger.keeps_cold_days_of(self, other: Ledger) -> Bool {
+  @department == other.department
+    and @days.size == other.days.size
+    and every at, instrument in @department.instruments {
+      every n in 1..@days.size {
+        if instrument.role is :magnet and other.days[n].entries[at].closing > 0 {
+          @days[n].entries[at].closing >= instrument.minimum
+        }
+      }
+    }
+}
+
 // The liquefier takes all the gas that has waited long enough, up to its daily limit.
 fn Ledger.intake(self) -> Liters {
   liquefier = @department.liquefier

@@ -1,4 +1,5 @@
 // Decides which magnets stay cold. Experiments have no part in it.
+import ./department { Department }
 import ./fills { Hold, shortfall }
 import ./schedule { Schedule }
 import ./units { Liters }
@@ -6,6 +7,17 @@ import ./units { Liters }
 pub data Choice {
   schedule: Schedule,
   is_cut_short: Bool,  // the trials ran out, so a cheaper choice may exist
+}
+
+// The plan if every experiment is postponed. Fails if the figures contradict each other.
+pub fn plan_alone(department: Department, max_trials: Int) -> Choice {
+  claim if succeeds {
+    result.schedule.ledger.department == department and result.schedule.promises_cold_days()
+  }
+
+  var choice = choose(Schedule(department), max_trials)
+  salvage(edit choice.schedule)
+  choice
 }
 
 // A point in the search, at which the first `decided` magnets have each been kept or given up.
@@ -81,9 +93,11 @@ fn whole_plan_holds(schedule: Schedule) -> (List<Hold>, List<Hold>) {
 // the first day from which it can stay cold without touching the reserve.
 pub fn salvage(edit schedule: Schedule) {
   claim schedule.ledger.department == old schedule.ledger.department
+  claim schedule.promises_cold_days()
 
   for magnet in ending_warm(schedule) { prolong(edit schedule, magnet) }
   for magnet in ending_warm(schedule) { cool_again(edit schedule, magnet) }
+  schedule.promise_cold_days()
 }
 
 fn ending_warm(schedule: Schedule) -> List<Size> {
@@ -118,7 +132,9 @@ fn prolong(edit schedule: Schedule, magnet: Size) {
 
 fn cool_again(edit schedule: Schedule, magnet: Size) {
   claim schedule.ledger.department == old schedule.ledger.department
+  claim schedule.ledger.keeps_cold_days_of(old schedule.ledger)
 
+  schedule.promise_cold_days()
   warm_on = schedule.ledger.first_warm_day(magnet) else return
   last = schedule.ledger.department.last_day()
   reserve = schedule.ledger.department.store.reserve

@@ -1,6 +1,6 @@
 // A plan in the making, which grows by promises that it can keep.
 import ./department { Department }
-import ./fills { Hold, is_kept, keep_cold }
+import ./fills { Hold, is_kept, is_promised, keep_cold }
 import ./ledger { Ledger }
 import ./units { Liters }
 
@@ -28,4 +28,53 @@ pub fn Schedule.adding(self, more: [Hold], reserve: Liters = 0) -> Schedule? {
   holds = copy @holds + more
   ledger = try keep_cold(@opening, holds, reserve)
   Schedule { holds, ledger, opening: copy @opening }
+}
+
+pub spec fn Schedule.promises_cold_days(self) -> Bool {
+  every at, instrument in @ledger.department.instruments {
+    every n in 1..@ledger.days.size {
+      if instrument.role is :magnet and @ledger.days[n].entries[at].closing > 0 {
+        is_promised(@holds, at, n)
+      }
+    }
+  }
+}
+
+// A large fill can carry a magnet past the end of its hold, and `adding` would be free to take
+// those days back. This replaces the magnets' holds with ones for all the days that they're now
+// cold.
+pub fn Schedule.promise_cold_days(edit self) {
+  claim @ledger == old @ledger
+  claim @promises_cold_days()
+
+  instruments = @ledger.department.instruments
+  var holds = @holds.filter(hold => not instruments[hold.instrument].is_magnet())
+  for at, instrument in instruments {
+    if instrument.is_magnet() { holds += cold_spells(@ledger, at) }
+  }
+
+  @holds = holds
+}
+
+// A hold for each unbroken run of days that the instrument ends cold.
+fn cold_spells(ledger: Ledger, instrument: Size) -> List<Hold> {
+  require instrument < ledger.department.instruments.size
+  claim every hold in result { hold.instrument == instrument and is_kept(ledger, hold) }
+  claim every n in 1..ledger.days.size {
+    if ledger.days[n].entries[instrument].closing > 0 { is_promised(result, instrument, n) }
+  }
+
+  var spells = List<Hold>(), first = 1
+  while first < ledger.today() {
+    invariant every n in 1..min(first, ledger.days.size) {
+      if ledger.days[n].entries[instrument].closing > 0 { is_promised(spells, instrument, n) }
+    }
+
+    var end = first
+    while end < ledger.today() and ledger.days[end].entries[instrument].closing > 0 { end += 1 }
+    if end > first { spells.push(Hold { instrument, first, last: end - 1 }) }
+    first = end + 1
+  }
+
+  spells
 }
