@@ -99,14 +99,38 @@ pub Mistake is Shown {
   }
 }
 
+pub spec fn Department.has_distinct_labs(self) -> Bool {
+  every at, lab in @labs {
+    every earlier in 0..at { @labs[earlier].name != lab.name }
+  }
+}
+
+pub spec fn Department.is_consistent(self) -> Bool {
+  @has_distinct_labs() and every at, instrument in @instruments {
+    (every earlier in 0..at { @instruments[earlier].name != instrument.name })
+      and (any lab in @labs { lab.name == instrument.lab })
+      and if instrument.role is :experiment(run) { run.start_day + run.days - 1 <= @weeks * 7 }
+  }
+}
+
 pub fn Department.validate(self) {
+  claim succeeds == @is_consistent()
+
   var labs = Set<Text>(), names = Set<Text>()
-  for lab in @labs {
+  for at, lab in @labs {
+    invariant every name: Text {
+      labs.has(name) == any earlier in 0..at { @labs[earlier].name == name }
+    }
+
     if labs.has(lab.name) { fail Mistake.repeated_lab(lab.name) }
     labs.add(lab.name)
   }
 
-  for instrument in @instruments {
+  for at, instrument in @instruments {
+    invariant every seen: Text {
+      names.has(seen) == any earlier in 0..at { @instruments[earlier].name == seen }
+    }
+
     name = instrument.name
     if names.has(name) { fail Mistake.repeated_instrument(name) }
     names.add(name)

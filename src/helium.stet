@@ -32,6 +32,7 @@ pub type Plan {
 
 // Fails only if the figures contradict each other. A shortage, however bad, still has a plan.
 pub fn plan(department: Department, max_trials: Positive = default_max_trials) -> Plan {
+  claim succeeds == department.is_consistent()
   claim if succeeds { result.ledger.department == department }
 
   // The experiments cost no magnet a day of the cold that it would have if none of them ran.

@@ -84,6 +84,7 @@ pub type Ledger {
   recovery: List<Percent>,  // for each instrument, to save looking up its lab every day
   has_filled_experiment: Bool = false,
 }
+  claim @department.is_consistent()
   claim @days.size >= 1
   claim every day in @days {
     day.entries.size == @department.instruments.size and day.recovered >= 0
@@ -117,6 +118,7 @@ pub type Ledger {
 
 // Fails if the figures contradict each other.
 pub fn Ledger.new(department: Department) -> Ledger {
+  claim succeeds == department.is_consistent()
   claim if succeeds { result.days.size == 1 and result.department == department }
 
   department.validate()

@@ -11,6 +11,7 @@ pub data Choice {
 
 // The plan if every experiment is postponed. Fails if the figures contradict each other.
 pub fn plan_alone(department: Department, max_trials: Int) -> Choice {
+  claim succeeds == department.is_consistent()
   claim if succeeds {
     result.schedule.ledger.department == department and result.schedule.promises_cold_days()
   }

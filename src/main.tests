@@ -1,5 +1,6 @@
 // These tests run the real main on a simulated machine.
 import server/scenarios { CommandResult, run_command }
+import ./samples
 
 const example: Str = embed "../examples/cut-delivery.json"
 const example_plan: Str = embed "../examples/cut-delivery.txt"
@@ -43,4 +44,8 @@ test "damaged input is planned or refused, and never panics" (position: u16, new
   if new_byte is some(byte) { input[index] = byte } else { input.truncate(index) }
   plan = helium.plan(Department.from_json(input)) catch _ { return }
   expect report.render(plan).starts_with("Plan for days")
+}
+
+test "figures at the ends of their ranges get a plan" (seed: u32) {
+  expect report.render(helium.plan(samples.extreme(seed))).starts_with("Plan for days")
 }

@@ -122,3 +122,47 @@ pub fn harsh(seed: u32) -> Department {
 pub fn drawn(seed: u32) -> Department {
   if each(true, false) { varied(seed) } else { harsh(seed) }
 }
+
+fn extreme_volume(edit rng: random.Rng) -> Volume {
+  Liters.units([0, 1, 1000, 5_000_000_000, 10_000_000_000][rng.below(5)])
+}
+
+fn extreme_percent(edit rng: random.Rng) -> Hundredths {
+  Hundredths.units([0, 1, 9999, 10_000][rng.below(4)])
+}
+
+// Valid figures from the ends of their ranges, where arithmetic might overflow or divide by 0.
+pub fn extreme(seed: u32) -> Department {
+  var figures = varied(seed), rng = random.new(Int(seed) + 3)
+  figures.store = Store {
+    level: extreme_volume(edit rng),
+    boil_off: extreme_volume(edit rng),
+    reserve: extreme_volume(edit rng),
+  }
+
+  figures.transfer.loss_per_fill = extreme_volume(edit rng)
+  figures.transfer.loss_percent = min(extreme_percent(edit rng), 99.99)
+  figures.liquefier = Liquefier {
+    gas: extreme_volume(edit rng),
+    delay_days: [1, 2, Int.max_value()][rng.below(3)],
+    daily_limit: extreme_volume(edit rng),
+    yield_percent: extreme_percent(edit rng),
+  }
+
+  for edit delivery in figures.deliveries { delivery.liters = extreme_volume(edit rng) }
+  for edit lab in figures.labs { lab.recovery_percent = extreme_percent(edit rng) }
+  for edit each in figures.instruments {
+    capacity: Liters = max(extreme_volume(edit rng), 0.001)
+    minimum: Liters = min(max(extreme_volume(edit rng), 0.001), capacity)
+    each = Instrument {
+      ..each,
+      capacity,
+      minimum,
+      level: min(extreme_volume(edit rng), capacity),
+      boil_off: min(extreme_volume(edit rng), capacity - minimum),
+      cooldown: extreme_volume(edit rng),
+    }
+  }
+
+  figures
+}

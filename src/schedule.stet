@@ -10,6 +10,7 @@ pub type Schedule { pub readonly holds: List<Hold>, pub readonly ledger: Ledger,
 
 // A schedule with no fills. Fails if the figures contradict each other.
 pub fn Schedule.new(department: Department) -> Schedule {
+  claim succeeds == department.is_consistent()
   claim if succeeds { result.ledger.department == department }
 
   opening = Ledger(department)
