@@ -32,12 +32,27 @@ pub spec fn Entry.balances(self) -> Bool {
     and @closing >= 0
 }
 
-// The instrument isn't overfilled, pays to be cooled if it was warm, and ends the day either warm
-// or at a safe level after a whole day's boil-off.
+// The instrument isn't overfilled, pays to be cooled if it was warm, and ends the day at a safe
+// level after a whole day's boil-off. Only if it hasn't enough for that does it end warm.
 pub spec fn Entry.suits(self, instrument: Instrument) -> Bool {
   @opening + @received <= instrument.capacity
     and @cooling == (if @opening == 0 and @received > 0 { instrument.cooldown } else { 0 })
     and (@closing == 0 or (@closing >= instrument.minimum and @boiled_off == instrument.boil_off))
+    and (@closing > 0 or @opening + @received - instrument.boil_off < instrument.minimum)
+}
+
+// A fill draws just what it takes to cover both transfer losses, rounded up to a milliliter.
+pub spec fn Entry.pays(self, transfer: Transfer) -> Bool {
+  if @received == 0 { return @drawn == 0 }
+  through_line = @drawn.units - transfer.loss_per_fill.units
+  kept = 10_000 - transfer.loss_percent.units
+  (through_line - 1) * kept < (@received.units + @cooling.units) * 10_000 <= through_line * kept
+}
+
+// The lab recovers its part of all the gas, rounded down to a milliliter.
+pub spec fn Entry.recovers(self, percent: Percent) -> Bool {
+  gas = @cooling.units + @transfer_loss.units + @boiled_off.units
+  @recovered.units == gas * percent.units / 10_000
 }
 
 // The least that must leave the store for `arriving` to come out of the line.
@@ -66,7 +81,7 @@ pub fn pass_day(
   claim result.balances() and result.suits(instrument)
   claim result.is_fill() == (received > 0)
   claim (result.closing == 0) == (opening + received - instrument.boil_off < instrument.minimum)
-  claim result.recovered.units == (result.recovered + result.vented).units * recovery.units / 10_000
+  claim result.pays(transfer) and result.recovers(recovery)
 
   cooling: Liters = if opening == 0 and received > 0 { instrument.cooldown } else { 0 }
   drawn: Liters = if received > 0 { draw_for(transfer, received + cooling) } else { 0 }

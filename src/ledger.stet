@@ -52,6 +52,12 @@ spec fn Day.follows(self, before: Day) -> Bool {
     }
 }
 
+// The liquefier gives its yield, rounded down, and the store boils off its rate or all that's left.
+spec fn Day.has_losses_of(self, department: Department) -> Bool {
+  @liquefied.units == @intake.units * department.liquefier.yield_percent.units / 10_000
+    and @store_loss == min(@store + @store_loss, department.store.boil_off)
+}
+
 pub fn Day.fills_experiment(self, instruments: [Instrument]) -> Bool {
   require @entries.size == instruments.size
   claim result
@@ -102,6 +108,27 @@ pub type Ledger {
   // Nothing is overfilled, or cold and below its minimum.
   claim every n in 1..@days.size {
     every at, entry in @days[n].entries { entry.suits(@department.instruments[at]) }
+  }
+  // Each fill loses what the transfer figures say, and gas is recovered at its own lab's rate.
+  claim @recovery.size == @department.instruments.size
+  claim every at, instrument in @department.instruments {
+    every lab in @department.labs {
+      if lab.name == instrument.lab { @recovery[at] == lab.recovery_percent }
+    }
+  }
+  claim every n in 1..@days.size {
+    every at, entry in @days[n].entries {
+      entry.pays(@department.transfer) and entry.recovers(@recovery[at])
+    }
+  }
+  claim every n in 1..@days.size { @days[n].has_losses_of(@department) }
+  // The liquefier takes all the gas that has waited long enough, up to its daily limit.
+  claim every n in 1..@days.size {
+    @days[n].intake == min(
+      @days[..max(0, n + 1 - @department.liquefier.delay_days)].sum(day => day.recovered)
+        - @days[..n].sum(day => day.intake),
+      @department.liquefier.daily_limit,
+    )
   }
   // By any day, the liquefier has only taken gas that was recovered at least its delay earlier.
   claim every n in 1..=@days.size {
@@ -228,6 +255,8 @@ fn Ledger.entries_for(self, orders: [Liters]) -> List<Entry> {
     entry.opening == before[at].closing
       and entry.balances()
       and entry.suits(@department.instruments[at])
+      and entry.pays(@department.transfer)
+      and entry.recovers(@recovery[at])
   }
 
   claim every at, instrument in @department.instruments {
