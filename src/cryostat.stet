@@ -41,6 +41,10 @@ pub spec fn Entry.suits(self, instrument: Instrument) -> Bool {
     and (@closing > 0 or @opening + @received - instrument.boil_off < instrument.minimum)
 }
 
+pub spec fn Entry.runs_out(self, instrument: Instrument) -> Bool {
+  0 < @opening + @received < instrument.minimum + instrument.boil_off and @closing == 0
+}
+
 // A fill draws just what it takes to cover both transfer losses, rounded up to a milliliter.
 pub spec fn Entry.pays(self, transfer: Transfer) -> Bool {
   if @received == 0 { return @drawn == 0 }

@@ -48,11 +48,26 @@ pub fn plan(department: Department, max_trials: Positive = default_max_trials) -
 
 pub data Fill { day: Size, instrument: Size, entry: Entry }
 
-// In order of their days.
 pub fn Plan.fills(self) -> List<Fill> {
+  // Every draw on the store is listed.
   claim every n, day in @ledger.days {
     every at, entry in day.entries {
       if entry.drawn > 0 { result.has(Fill { day: n, instrument: at, entry }) }
+    }
+  }
+
+  // Each fill is one that the ledger has, on a day of the plan.
+  claim every fill in result {
+    1 <= fill.day < @ledger.days.size
+      and fill.instrument < @ledger.department.instruments.size
+      and fill.entry == @ledger.days[fill.day].entries[fill.instrument]
+      and fill.entry.drawn > 0
+  }
+
+  // They're in order of day and then instrument, so none is listed twice.
+  claim every at, fill in result {
+    every earlier in result[..at] {
+      (earlier.day, earlier.instrument) < (fill.day, fill.instrument)
     }
   }
 
@@ -68,7 +83,7 @@ pub fn Plan.fills(self) -> List<Fill> {
 
 pub data Warming { day: Size, instrument: Size }
 
-// In order of their days. It includes experiments that run dry while they're idle.
+// It includes experiments that run dry while they're idle.
 pub fn Plan.warmings(self) -> List<Warming> {
   // Whatever starts a day with liquid, and ends it below its minimum, is listed.
   claim every n in 1..@ledger.days.size {
@@ -76,6 +91,22 @@ pub fn Plan.warmings(self) -> List<Warming> {
       if entry.opening > 0 and entry.closing < @ledger.department.instruments[at].minimum {
         result.has(Warming { day: n, instrument: at })
       }
+    }
+  }
+
+  // Whatever is listed held liquid that day, had too little to last it, and ends it warm.
+  claim every warming in result {
+    1 <= warming.day < @ledger.days.size
+      and warming.instrument < @ledger.department.instruments.size
+      and @ledger.days[warming.day].entries[warming.instrument].runs_out(
+        @ledger.department.instruments[warming.instrument]
+      )
+  }
+
+  // They're in order of day and then instrument, so none is listed twice.
+  claim every at, warming in result {
+    every earlier in result[..at] {
+      (earlier.day, earlier.instrument) < (warming.day, warming.instrument)
     }
   }
 
