@@ -1,6 +1,6 @@
 // Fits experiments around the magnets, taking the lab with the most credit first.
 import ./accounts { account_of }
-import ./department { Request }
+import ./department { Instrument, Request }
 import ./fills { Hold, is_kept }
 import ./schedule { Schedule }
 import ./units { Liters }
@@ -22,11 +22,26 @@ pub spec fn Booking.is_held(self, holds: [Hold], last_day: Int) -> Bool {
   }
 }
 
-// Returns a booking for each experiment, in the order of the instruments. Credit is worked out
-// again after each turn, so a lab that has just spent some may have to wait for its next.
+// Each experiment has one booking, for its own request, in the order of the instruments.
+pub spec fn books_each_once(bookings: [Booking], instruments: [Instrument]) -> Bool {
+  (every at, instrument in instruments {
+    if instrument.role is not :magnet {
+      any booking in bookings { booking.instrument == at }
+    }
+  })
+    and every at, booking in bookings {
+      booking.instrument < instruments.size
+        and instruments[booking.instrument].role == :experiment(booking.request)
+        and every earlier in 0..at { bookings[earlier].instrument < booking.instrument }
+    }
+}
+
+// Credit is worked out again after each turn, so a lab that has just spent some may have to wait
+// for its next.
 pub fn book_all(edit schedule: Schedule) -> List<Booking> {
   spec figures = old schedule.ledger.department
   claim schedule.ledger.department == figures
+  claim books_each_once(result, figures.instruments)
   claim every booking in result { booking.is_held(schedule.holds, figures.last_day()) }
 
   // No promise to a magnet is taken back.
@@ -59,6 +74,7 @@ fn rank(schedule: Schedule, booking: Booking) -> (Int, Int) {
 fn book(edit schedule: Schedule, wish: Booking) -> Booking {
   claim schedule.ledger.department == old schedule.ledger.department
   claim every hold in old schedule.holds { schedule.holds.has(hold) }
+  claim result.instrument == wish.instrument and result.request == wish.request
   claim result.is_held(schedule.holds, schedule.ledger.department.last_day())
 
   latest_start = schedule.ledger.department.last_day() - wish.request.days + 1

@@ -17,6 +17,7 @@ pub type Plan {
   pub readonly is_cut_short: Bool,  // the search for the cheapest magnets to warm ran out of trials
 }
   claim @ledger.days.size == @ledger.department.weeks * 7 + 1
+  claim experiments.books_each_once(@bookings, @ledger.department.instruments)
   // An experiment with dates starts no earlier than it asked to, and is safely cold on all of them.
   claim every booking in @bookings {
     if booking.start_day is some(start) {
@@ -127,7 +128,23 @@ pub fn Plan.warmings(self) -> List<Warming> {
 }
 
 // The experiments that start late, or not at all.
-pub fn Plan.postponed(self) -> List<Booking> { @bookings.filter(booking => booking.is_postponed()) }
+pub fn Plan.postponed(self) -> List<Booking> {
+  claim result == @bookings.filter(
+    booking => not (booking.start_day is some(start) and start == booking.request.start_day)
+  )
+
+  // An experiment that isn't listed is safely cold on all the days that it asked for.
+  claim every at, instrument in @ledger.department.instruments {
+    if instrument.role is :experiment(run)
+        and every booking in result { booking.instrument != at } {
+      every n in run.start_day..run.start_day + run.days {
+        @ledger.days[n].entries[at].closing >= instrument.minimum
+      }
+    }
+  }
+
+  @bookings.filter(booking => booking.is_postponed())
+}
 
 pub fn Plan.accounts(self) -> List<Account> {
   List.filled_by(@ledger.department.labs.size, lab => account_of(@ledger, lab))
