@@ -16,3 +16,12 @@ test "a lab earns its own gas, and pays for experiments but not for magnets" {
   expect b == Account { lab: "B", opening: 5, returned: 11, for_experiments: 32 }
   expect (a.credit(), b.credit()) == (2, -16)
 }
+
+test "a lab pays for its experiment's transfer losses too" {
+  var figures = plain(100, [experiment("x", 1, 2)])
+  figures.transfer.loss_per_fill = 2
+  figures.transfer.loss_percent = 20
+  var ledger = Ledger(figures)
+  ledger.record([12])
+  expect (account_of(ledger, 0).credit(), account_of(ledger, 1).credit()) == (-42, 0)
+}

@@ -147,5 +147,8 @@ pub fn Plan.postponed(self) -> List<Booking> {
 }
 
 pub fn Plan.accounts(self) -> List<Account> {
+  claim result.size == @ledger.department.labs.size
+  claim every at, lab in @ledger.department.labs { result[at].is_right_for(lab, @ledger) }
+
   List.filled_by(@ledger.department.labs.size, lab => account_of(@ledger, lab))
 }
