@@ -65,6 +65,10 @@ pub data Request { start_day: Positive, days: Positive }
 
 pub fn Instrument.is_magnet(self) -> Bool { @role is :magnet }
 
+pub spec fn Department.has_magnet_at(self, at: Int) -> Bool {
+  0 <= at < @instruments.size and @instruments[at].role is :magnet
+}
+
 pub fn Department.last_day(self) -> Int { @weeks * 7 }
 
 pub fn Department.delivered_on(self, day: Int) -> Liters {

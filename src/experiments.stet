@@ -22,6 +22,15 @@ pub spec fn Booking.is_held(self, holds: [Hold], last_day: Int) -> Bool {
   }
 }
 
+// The instrument has been given a run that ends on this day or later.
+pub spec fn has_run_through(bookings: [Booking], instrument: Int, day: Int) -> Bool {
+  any booking in bookings {
+    booking.instrument == instrument
+      and booking.start_day is some(start)
+      and day < start + booking.request.days
+  }
+}
+
 // Each experiment has one booking, for its own request, in the order of the instruments.
 pub spec fn books_each_once(bookings: [Booking], instruments: [Instrument]) -> Bool {
   (every at, instrument in instruments {
@@ -47,6 +56,11 @@ pub fn book_all(edit schedule: Schedule) -> List<Booking> {
   // No promise to a magnet is taken back.
   claim every hold in old schedule.holds { is_kept(schedule.ledger, hold) }
 
+  // The only new promises are for the runs.
+  claim every hold in schedule.holds {
+    (old schedule.holds).has(hold) or has_run_through(result, hold.instrument, hold.last)
+  }
+
   var bookings = List<Booking>()
   for instrument, each in schedule.ledger.department.instruments {
     if each.role is :experiment(request) { bookings.push(Booking { instrument, request }) }
@@ -55,6 +69,14 @@ pub fn book_all(edit schedule: Schedule) -> List<Booking> {
   var waiting = List.filled_by(bookings.size, at => at)
   while waiting.find_min_by(at => rank(schedule, bookings[at])) is some(next) {
     invariant every hold in old schedule.holds { schedule.holds.has(hold) }
+    invariant every hold in schedule.holds {
+      (old schedule.holds).has(hold) or has_run_through(bookings, hold.instrument, hold.last)
+    }
+
+    invariant every at in waiting { at < bookings.size and bookings[at].start_day is none }
+    invariant every later in 0..waiting.size {
+      every earlier in 0..later { waiting[earlier] < waiting[later] }
+    }
 
     turn = waiting.remove(next)
     bookings[turn] = book(edit schedule, bookings[turn])
@@ -76,6 +98,12 @@ fn book(edit schedule: Schedule, wish: Booking) -> Booking {
   claim every hold in old schedule.holds { schedule.holds.has(hold) }
   claim result.instrument == wish.instrument and result.request == wish.request
   claim result.is_held(schedule.holds, schedule.ledger.department.last_day())
+  claim every hold in schedule.holds {
+    (old schedule.holds).has(hold)
+      or (hold.instrument == wish.instrument
+        and result.start_day is some(start)
+        and hold.last < start + wish.request.days)
+  }
 
   latest_start = schedule.ledger.department.last_day() - wish.request.days + 1
   for first in wish.request.start_day..=latest_start {

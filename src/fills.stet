@@ -44,14 +44,23 @@ pub spec fn is_kept(ledger: Ledger, hold: Hold) -> Bool {
   }
 }
 
+pub spec fn fills_only_under(ledger: Ledger, holds: [Hold]) -> Bool {
+  every n in 1..ledger.days.size {
+    every at, entry in ledger.days[n].entries {
+      if entry.drawn > 0 { is_promised(holds, at, n) }
+    }
+  }
+}
+
 // Completes a new ledger so that it keeps every hold and ends with `reserve` in the store, or
-// returns none if no policy does. Nothing gets a fill outside its holds.
+// returns none if no policy does.
 pub fn keep_cold(opening: Ledger, holds: [Hold], reserve: Liters = 0) -> Ledger? {
   require opening.today() == 1
   require holds.all(hold => hold.instrument < opening.department.instruments.size)
   claim if result is some(ledger) {
     ledger.department == opening.department
       and ledger.is_complete()
+      and fills_only_under(ledger, holds)
       and ledger.latest().store >= reserve
       and every hold in holds { is_kept(ledger, hold) }
   }
@@ -70,6 +79,7 @@ fn follow(policy: Policy, opening: Ledger, holds: [Hold]) -> Ledger? {
   claim if result is some(ledger) {
     ledger.department == opening.department
       and ledger.is_complete()
+      and fills_only_under(ledger, holds)
       and every hold in holds { is_kept(ledger, hold) }
   }
 
@@ -94,6 +104,9 @@ spec fn covers(orders: [Liters], ledger: Ledger, hold: Hold) -> Bool {
 fn orders_for(policy: Policy, ledger: Ledger, holds: [Hold]) -> List<Liters> {
   claim result.size == ledger.department.instruments.size
   claim every hold in holds { covers(result, ledger, hold) }
+  claim every at, order in result {
+    if order > 0 { is_promised(holds, at, ledger.today()) }
+  }
 
   instruments = ledger.department.instruments
   today = ledger.today()

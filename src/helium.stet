@@ -30,6 +30,14 @@ pub type Plan {
         }
     }
   }
+  // An experiment gets no fill after its run, and none at all if it has no dates.
+  claim every n in 1..@ledger.days.size {
+    every at, entry in @ledger.days[n].entries {
+      if entry.drawn > 0 {
+        @ledger.department.has_magnet_at(at) or experiments.has_run_through(@bookings, at, n)
+      }
+    }
+  }
 
 // Fails only if the figures contradict each other. A shortage, however bad, still has a plan.
 pub fn plan(department: Department, max_trials: Positive = default_max_trials) -> Plan {

@@ -220,6 +220,13 @@ pub fn Ledger.record(edit self, orders: [Liters]) {
     }
   }
 
+  // Nothing is filled without an order.
+  claim if succeeds {
+    every at, entry in @latest().entries {
+      if entry.drawn > 0 { orders[at] > 0 }
+    }
+  }
+
   entries = @entries_for(orders)
   left = @available() - entries.sum(entry => entry.drawn)
   if left < 0 { fail Refusal.overdrawn }
@@ -253,6 +260,7 @@ fn Ledger.entries_for(self, orders: [Liters]) -> List<Entry> {
   claim result.size == before.size
   claim every at, entry in result {
     entry.opening == before[at].closing
+      and entry.received == orders[at]
       and entry.balances()
       and entry.suits(@department.instruments[at])
       and entry.pays(@department.transfer)

@@ -1,7 +1,7 @@
 // Decides which magnets stay cold. Experiments have no part in it.
 import ./department { Department }
 import ./fills { Hold, shortfall }
-import ./schedule { Schedule }
+import ./schedule { Schedule, are_for_magnets }
 import ./units { Liters }
 
 pub data Choice {
@@ -13,7 +13,9 @@ pub data Choice {
 pub fn plan_alone(department: Department, max_trials: Int) -> Choice {
   claim succeeds == department.is_consistent()
   claim if succeeds {
-    result.schedule.ledger.department == department and result.schedule.promises_cold_days()
+    result.schedule.ledger.department == department
+      and result.schedule.promises_cold_days()
+      and result.schedule.is_for_magnets()
   }
 
   var choice = choose(Schedule(department), max_trials)
@@ -40,6 +42,7 @@ fn Branch.beats(self, best: Branch?) -> Bool {
 // `max_trials` sets.
 pub fn choose(empty: Schedule, max_trials: Int) -> Choice {
   claim result.schedule.ledger.department == empty.ledger.department
+  claim if empty.is_for_magnets() { result.schedule.is_for_magnets() }
 
   (safe, needy) = whole_plan_holds(empty)
   if empty.adding(safe + needy) is some(schedule) {
@@ -48,6 +51,9 @@ pub fn choose(empty: Schedule, max_trials: Int) -> Choice {
 
   var open: List<Branch> = [Branch { kept: safe }], best: Branch? = none, trials = 0
   while best is none or trials < max_trials {
+    invariant every each in open { are_for_magnets(each.kept, empty.ledger.department) }
+    invariant if best is some(found) { are_for_magnets(found.kept, empty.ledger.department) }
+
     branch = open.pop() else break
     if not branch.beats(best) { continue }
     hold = needy.get(branch.decided) else {
@@ -73,6 +79,9 @@ pub fn choose(empty: Schedule, max_trials: Int) -> Choice {
 // A hold for each cold magnet that needs no fill, and one for each that does. Of the latter, those
 // that save the most cooldown for each liter come first.
 fn whole_plan_holds(schedule: Schedule) -> (List<Hold>, List<Hold>) {
+  claim are_for_magnets(result.0, schedule.ledger.department)
+  claim are_for_magnets(result.1, schedule.ledger.department)
+
   instruments = schedule.ledger.department.instruments
   last = schedule.ledger.department.last_day()
   needs = instruments.map(each => shortfall(each, each.level, last))
@@ -92,9 +101,10 @@ fn whole_plan_holds(schedule: Schedule) -> (List<Hold>, List<Hold>) {
 // Spends what's left on the magnets that would end the plan warm, the dearest first. Each is kept
 // cold for as long as it can be, since more helium may yet turn up. Then each is cooled again on
 // the first day from which it can stay cold without touching the reserve.
-pub fn salvage(edit schedule: Schedule) {
+fn salvage(edit schedule: Schedule) {
+  proved require schedule.is_for_magnets()
   claim schedule.ledger.department == old schedule.ledger.department
-  claim schedule.promises_cold_days()
+  claim schedule.promises_cold_days() and schedule.is_for_magnets()
 
   for magnet in ending_warm(schedule) { prolong(edit schedule, magnet) }
   for magnet in ending_warm(schedule) { cool_again(edit schedule, magnet) }
@@ -102,6 +112,8 @@ pub fn salvage(edit schedule: Schedule) {
 }
 
 fn ending_warm(schedule: Schedule) -> List<Size> {
+  claim every at in result { schedule.ledger.department.has_magnet_at(at) }
+
   instruments = schedule.ledger.department.instruments
   var warm = List<Size>()
   for at, each in instruments {
@@ -112,6 +124,8 @@ fn ending_warm(schedule: Schedule) -> List<Size> {
 }
 
 fn prolong(edit schedule: Schedule, magnet: Size) {
+  proved require schedule.ledger.department.has_magnet_at(magnet), schedule.is_for_magnets()
+  claim schedule.is_for_magnets()
   claim schedule.ledger.department == old schedule.ledger.department
 
   warm_on = schedule.ledger.first_warm_day(magnet) else return
@@ -132,6 +146,8 @@ fn prolong(edit schedule: Schedule, magnet: Size) {
 }
 
 fn cool_again(edit schedule: Schedule, magnet: Size) {
+  proved require schedule.ledger.department.has_magnet_at(magnet), schedule.is_for_magnets()
+  claim schedule.is_for_magnets()
   claim schedule.ledger.department == old schedule.ledger.department
   claim schedule.ledger.keeps_cold_days_of(old schedule.ledger)
 

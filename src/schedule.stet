@@ -1,17 +1,20 @@
 // A plan in the making, which grows by promises that it can keep.
 import ./department { Department }
-import ./fills { Hold, is_kept, is_promised, keep_cold }
+import ./fills { Hold, fills_only_under, is_kept, is_promised, keep_cold }
 import ./ledger { Ledger }
 import ./units { Liters }
 
 pub type Schedule { pub readonly holds: List<Hold>, pub readonly ledger: Ledger, opening: Ledger }
   claim @ledger.is_complete() and @ledger.department == @opening.department
   claim every hold in @holds { is_kept(@ledger, hold) }
+  claim fills_only_under(@ledger, @holds)
 
 // A schedule with no fills. Fails if the figures contradict each other.
 pub fn Schedule.new(department: Department) -> Schedule {
   claim succeeds == department.is_consistent()
-  claim if succeeds { result.ledger.department == department }
+  claim if succeeds {
+    result.ledger.department == department and result.holds.is_empty()
+  }
 
   opening = Ledger(department)
   ledger = keep_cold(opening, []) else panic("a ledger accepts days without fills")
@@ -31,6 +34,12 @@ pub fn Schedule.adding(self, more: [Hold], reserve: Liters = 0) -> Schedule? {
   Schedule { holds, ledger, opening: copy @opening }
 }
 
+pub spec fn are_for_magnets(holds: [Hold], department: Department) -> Bool {
+  every hold in holds { department.has_magnet_at(hold.instrument) }
+}
+
+pub spec fn Schedule.is_for_magnets(self) -> Bool { are_for_magnets(@holds, @ledger.department) }
+
 pub spec fn Schedule.promises_cold_days(self) -> Bool {
   every at, instrument in @ledger.department.instruments {
     every n in 1..@ledger.days.size {
@@ -42,15 +51,28 @@ pub spec fn Schedule.promises_cold_days(self) -> Bool {
 }
 
 // A large fill can carry a magnet past the end of its hold, and `adding` would be free to take
-// those days back. This replaces the magnets' holds with ones for all the days that they're now
-// cold.
+// those days back. This replaces the holds with ones for all the days that magnets are now cold.
 pub fn Schedule.promise_cold_days(edit self) {
+  proved require @is_for_magnets()
   claim @ledger == old @ledger
-  claim @promises_cold_days()
+  claim @promises_cold_days() and @is_for_magnets()
 
-  instruments = @ledger.department.instruments
-  var holds = @holds.filter(hold => not instruments[hold.instrument].is_magnet())
-  for at, instrument in instruments {
+  prove every n in 1..@ledger.days.size {
+    every at, entry in @ledger.days[n].entries {
+      if entry.drawn > 0 { @ledger.department.has_magnet_at(at) and entry.closing > 0 }
+    }
+  }
+
+  var holds = List<Hold>()
+  for at, instrument in @ledger.department.instruments {
+    invariant every done in 0..at {
+      every n in 1..@ledger.days.size {
+        if @ledger.department.has_magnet_at(done) and @ledger.days[n].entries[done].closing > 0 {
+          is_promised(holds, done, n)
+        }
+      }
+    }
+
     if instrument.is_magnet() { holds += cold_spells(@ledger, at) }
   }
 
