@@ -3,69 +3,19 @@ import ./model
 import ./samples { experiment, magnet, plain }
 import ./units { Liters }
 
-// What happens to someone who carries out a list of fills. Volumes are in milliliters.
-data Replay {
-  store: Int,
-  levels: List<List<Int>>,  // by day, and then by instrument
-  warmings: List<Warming> = [],
-  returned: Map<Text, Int> = Map(),
-}
-
-// Pours each fill's draw by README.md's rules, with none of the ledger's code.
-fn replay(figures: Department, fills: [Fill]) -> Replay {
-  var levels = figures.instruments.map(each => each.level.units)
-  var seen = Replay { store: figures.store.level.units, levels: [levels] }
-  var ready = 0
-  var ready_on = Map.of_pairs([(Int(figures.liquefier.delay_days), figures.liquefier.gas.units)])
-  for day in 1..=figures.weeks * 7 {
-    ready += ready_on.get(day) else 0
-    intake = min(ready, figures.liquefier.daily_limit.units)
-    ready -= intake
-    seen.store += intake * figures.liquefier.yield_percent.units / 10_000
-    for delivery in figures.deliveries {
-      if delivery.day == day { seen.store += delivery.liters.units }
-    }
-
-    for at, each in figures.instruments {
-      before = levels[at]
-      drawn = fills
-        .filter(fill => fill.day == day and fill.instrument == at)
-        .sum(fill => fill.entry.drawn.units)
-      if drawn > 0 {
-        sent = drawn - figures.transfer.loss_per_fill.units
-        levels[at] += sent * (10_000 - figures.transfer.loss_percent.units) / 10_000
-        if before == 0 { levels[at] -= each.cooldown.units }
-        seen.store -= drawn
-        expect seen.store >= 0 and before < levels[at] <= each.capacity.units
-      }
-
-      levels[at] -= each.boil_off.units
-      if levels[at] < each.minimum.units {
-        expect drawn == 0
-        if before > 0 { seen.warmings.push(Warming { day, instrument: at }) }
-        levels[at] = 0
-      }
-
-      lab = figures.labs.first_where(one => one.name == each.lab) else panic("no such lab")
-      returned = (before + drawn - levels[at]) * lab.recovery_percent.units / 10_000
-      seen.returned.get_or_insert(lab.name, 0) += returned
-      ready_on.get_or_insert(day + figures.liquefier.delay_days, 0) += returned
-    }
-
-    seen.store = max(0, seen.store - figures.store.boil_off.units)
-    seen.levels.push(levels)
-  }
-
-  seen
-}
-
 test "carrying out the listed fills gives just what the plan says" (seed: u32) {
   figures = samples.drawn(seed)
   made = plan(figures)
-  seen = replay(figures, made.fills())
+  draws = made.fills().map(fill => model.Draw {
+    day: fill.day,
+    instrument: fill.instrument,
+    liters: fill.entry.drawn,
+  })
+
+  seen = model.replay(figures, draws)
   expect made.ledger.days.map(day => day.entries.map(entry => entry.closing.units)) == seen.levels
   expect made.ledger.latest().store.units == seen.store
-  expect made.warmings() == seen.warmings
+  expect made.warmings().map(each => (Int(each.day), Int(each.instrument))) == seen.warmings
   for account in made.accounts() {
     expect account.returned.units == (seen.returned.get(account.lab) else 0)
   }
