@@ -86,6 +86,12 @@ test "neither an experiment nor a cooldown takes cold days that a magnet had by 
   expect made.ledger.days[13].entries[2].closing > 0
 }
 
+fn cold_magnets(figures: Department) -> List<Int> {
+  List
+    .filled_by(figures.instruments.size, at => at)
+    .filter(at => figures.instruments[at].role is :magnet and figures.instruments[at].level > 0)
+}
+
 fn warms_a_magnet(figures: Department) -> Bool {
   plan(figures).warmings().any(warming => figures.instruments[warming.instrument].role is :magnet)
 }
@@ -103,12 +109,45 @@ fn with_supply(take figures: Department, percent: Int) -> Department {
 test "no magnet is warmed if a fill each morning would keep them all cold" (seed: u32) {
   figures = samples.drawn(seed)
   for percent in 0..=1000 by 5 {
-    if not model.daily_fills_suffice(with_supply(figures, percent)) { continue }
+    if not model.daily_fills_suffice(with_supply(figures, percent), cold_magnets(figures)) {
+      continue
+    }
 
     // This supply is only just enough, which is where a planner is likeliest to fail.
     expect not warms_a_magnet(with_supply(figures, percent))
     expect not warms_a_magnet(with_supply(figures, percent * 2))
     return
+  }
+}
+
+test "a magnet that daily fills would save is only given up to save as much cooldown" (seed: u32) {
+  figures = samples.drawn(seed)
+  warmed = plan(figures).warmings().map(warming => Int(warming.instrument))
+  saved = cold_magnets(figures)
+    .filter(at => not warmed.has(at))
+    .map(at => figures.instruments[at])
+    .filter(each => each.level - each.boil_off * figures.last_day() < each.minimum)
+  for at in cold_magnets(figures) {
+    if warmed.has(at) and model.daily_fills_suffice(figures, [at]) {
+      expect saved.sum(each => each.cooldown.units) >= figures.instruments[at].cooldown.units
+    }
+  }
+}
+
+test "cooling a warm magnet leaves the reserve" (seed: u32) {
+  figures = samples.drawn(seed)
+  made = plan(figures)
+  if made.fills().any(fill => fill.entry.opening == 0) {
+    expect made.ledger.latest().store >= figures.store.reserve
+  }
+}
+
+test "an experiment that already holds enough for its run is never postponed" (seed: u32) {
+  figures = samples.drawn(seed)
+  for booking in plan(figures).postponed() {
+    each = figures.instruments[booking.instrument]
+    last = booking.request.start_day + booking.request.days - 1
+    expect each.level - each.boil_off * last < each.minimum
   }
 }
 
@@ -120,7 +159,7 @@ test "a magnet that only daily fills can save is saved" {
   figures.transfer.loss_per_fill = 1
   figures.liquefier.delay_days = 6
   figures.labs[0].recovery_percent = 100
-  expect model.daily_fills_suffice(figures) and not warms_a_magnet(figures)
+  expect model.daily_fills_suffice(figures, [0]) and not warms_a_magnet(figures)
 }
 
 test "while a magnet is warm, spare helium isn't given to an experiment" {

@@ -37,9 +37,10 @@ pub fn cheapest_loss(figures: Department) -> Int {
   cheapest
 }
 
-// Whether the cold magnets would last if each got just what it lacked every morning, and nothing
-// else got a fill. That pays a fill's loss as often as it can be paid, so it takes no planning.
-pub fn daily_fills_suffice(figures: Department) -> Bool {
+// Whether these cold instruments would last if each got just what it lacked every morning, and
+// nothing else got a fill. That takes no planning, and pays a fill's loss as often as it can be
+// paid.
+pub fn daily_fills_suffice(figures: Department, kept: [Int]) -> Bool {
   (transfer, liquefier) = (figures.transfer, figures.liquefier)
   var store = figures.store.level.units, levels = figures.instruments.map(each => each.level.units)
   var ready = 0, returned_on: List<Int> = [liquefier.gas.units]
@@ -54,7 +55,7 @@ pub fn daily_fills_suffice(figures: Department) -> Bool {
     for at, each in figures.instruments {
       lacking = max(0, each.minimum.units + each.boil_off.units - levels[at])
       var gas = each.boil_off.units
-      if lacking > 0 and each.role is :magnet and levels[at] > 0 {
+      if lacking > 0 and kept.has(at) {
         sent = (lacking * 10_000).ceil_div(10_000 - transfer.loss_percent.units)
         drawn = sent + transfer.loss_per_fill.units
         store -= drawn
