@@ -7,6 +7,9 @@
   experiments. It is never a claim on liquid, and it has no say over magnets.
 - **How much should be left when the plan ends?** SPEC.md protects magnets only within the plan. We
   let the user set a reserve, which is 0 unless they do.
+- **Do magnets count on the gas from an experiment's opening liquid?** Here they do, as it comes
+  back whether or not the experiment runs. So striking a cold experiment from the figures can change
+  which magnets are given up, though postponing it can't.
 
 ## Rules that must always hold
 1. Every milliliter is accounted for: what we began with, plus deliveries, is what we hold, plus
@@ -17,6 +20,8 @@
 5. Nothing goes below its minimum without being listed as warmed.
 6. An experiment that is given dates is cold on all of them. Any other is listed as postponed.
 7. A lab is credited with exactly the gas that it returns.
+8. No magnet loses a cold day to an experiment's run, or to the cooling of another magnet.
+9. No magnet is warmed if topping each cold one up every morning would keep them all cold.
 
 ## Other rules
 - A day runs in this order: deliveries and the liquefier's output, then fills, then boil-off.

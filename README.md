@@ -69,28 +69,45 @@ A `Department` is a plain record, which you can also build in code. A `Plan` als
 
 ## What you can rely on
 
-**Proved,** of every plan that the library returns:
+**Proved,** of every plan that the library returns. The proofs start from a `Department` and stop at
+the `Plan` and its methods.
 - The opening stocks and the deliveries equal the closing stocks and the losses, to the milliliter.
   The store, the gas and each instrument also balance on every day.
-- From the day of any experiment's fill to the end of the plan, every magnet ends each day at or
-  above its minimum. The ledger checks this on every day that it records, and refuses other fills.
+- The rates are the ones that you gave: each lab's recovery, both transfer losses, the boil-off of
+  the store and the instruments, and the liquefier's limit and yield.
 - The store gains only deliveries and the liquefier's output, and is never overdrawn. The liquefier
-  gives no more than it takes, and takes only gas that has waited out its delay.
+  takes only gas that has waited out its delay.
+- From the day of any experiment's fill to the end of the plan, every magnet ends each day at or
+  above its minimum.
+- A magnet is cold on every day that it would be in this planner's plan for the magnets alone, which
+  gives the experiments no fills. That plan still counts on gas from the liquid that they start with.
 - No instrument is overfilled, and a warm one pays its cooldown before it holds any liquid.
-- Every fill is listed, and so is every warming of an instrument that falls below its minimum.
-- An experiment with dates starts no earlier than its booking asks, and ends each of those days at
-  or above its minimum.
-- A lab's returned gas is just what the ledger shows as recovered from its own instruments.
+- `fills()` lists every fill, and `warmings()` every time that an instrument falls below its
+  minimum. Both are in order of day, and list nothing twice and nothing that doesn't happen.
+- Each experiment has one booking, for its own request. With dates, it starts no earlier than it
+  asked, ends each of those days at or above its minimum, and gets no fill after them. Without
+  dates, it gets no fill at all. `postponed()` lists just those that don't start when they asked.
+- `accounts()` has each lab once. It's credited with just the gas recovered from its own
+  instruments, and charged just what its own experiments draw.
+- Figures are refused if a name is repeated, a lab is unknown or a run ends after the plan, and for
+  no other reason. The proof doesn't rule out a panic.
+
+**Checked at run time.** Three of those rules hold because the ledger checks every day that it
+records. It refuses fills that overdraw the store or put an experiment ahead of a magnet, and the
+planner then tries others. An overfill would be a panic. Each figure's range is checked when it's
+read or built.
 
 **Only tested:**
-- That the right rates are applied: each lab's recovery, the transfer losses, the store's boil-off
-  and the liquefier's limit and yield. An independent model replays the listed fills.
-- That every experiment is booked or listed as postponed, how credit is spent and orders them, that
-  they leave the reserve, and that they cost no magnet a cold day before their first fill.
-- Reading the figures, printing the report, and that valid figures always get a plan.
-- How good the plan is. With no losses and no recovery, it gives up the cheapest possible set of
-  magnets, as compared with trying every set. Otherwise it tries six ways to size fills, so in a
-  close case a cleverer plan might save a magnet or an experiment that this one doesn't.
+- Reading the figures, and printing the report. On drawn figures, an independent model pours the
+  printed fills, and each printed table is compared with what happens.
+- That valid figures never cause a panic, including figures at the ends of their ranges.
+- That experiments take turns by credit and get the earliest dates that can be supplied, that a run
+  which needs no fill goes ahead, and that experiments and cooldowns leave the reserve.
+- How good the plan is. No magnet is warmed if topping each one up every morning would keep them all
+  cold. With no losses and no recovery, it gives up the cheapest possible set of magnets, as
+  compared with trying every set. Otherwise it tries seven ways to size fills, so in a close case a
+  cleverer plan might save a magnet or an experiment that this one doesn't, and a little more helium
+  can even give a worse plan.
 
 In a shortage, 60 instruments take a second or two for 12 weeks, and about ten seconds for a year.
 The search for magnets to give up stops after `--max-trials` sets, and the plan says if it did. The
