@@ -89,12 +89,24 @@ fn cold_spells(ledger: Ledger, instrument: Size) -> List<Hold> {
 
   var spells = List<Hold>(), first = 1
   while first < ledger.today() {
+    // A fresh search doesn't always find this invariant, or the inner loop's.
+    invariant first >= 1
+      and every hold in spells { hold.instrument == instrument and is_kept(ledger, hold) }
     invariant every n in 1..min(first, ledger.days.size) {
       if ledger.days[n].entries[instrument].closing > 0 { is_promised(spells, instrument, n) }
     }
 
     var end = first
-    while end < ledger.today() and ledger.days[end].entries[instrument].closing > 0 { end += 1 }
+    while end < ledger.today() and ledger.days[end].entries[instrument].closing > 0 {
+      // Whatever ends a day cold is at or above its minimum.
+      invariant first <= end <= ledger.days.size and every n in first..end {
+        ledger.days[n].entries[instrument].closing
+          >= ledger.department.instruments[instrument].minimum
+      }
+
+      end += 1
+    }
+
     if end > first { spells.push(Hold { instrument, first, last: end - 1 }) }
     first = end + 1
   }
