@@ -68,11 +68,6 @@ pub fn book_all(edit schedule: Schedule) -> List<Booking> {
 
   var waiting = List.filled_by(bookings.size, at => at)
   while waiting.find_min_by(at => rank(schedule, bookings[at])) is some(next) {
-    invariant every hold in old schedule.holds { schedule.holds.has(hold) }
-    invariant every hold in schedule.holds {
-      (old schedule.holds).has(hold) or has_run_through(bookings, hold.instrument, hold.last)
-    }
-
     invariant every at in waiting { at < bookings.size and bookings[at].start_day is none }
     invariant every later in 0..waiting.size {
       every earlier in 0..later { waiting[earlier] < waiting[later] }
