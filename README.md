@@ -7,8 +7,8 @@ gas. The plan lists every fill, the experiments postponed and the instruments to
 
 ## The command
 
-    stet build
-    tmp/main examples/cut-delivery.json
+    stet build src/helium/main.stet -o tmp/helium
+    tmp/helium examples/cut-delivery.json
 
 This prints [examples/cut-delivery.txt](examples/cut-delivery.txt), which begins:
 
@@ -45,12 +45,12 @@ minimum. Only a magnet that's already cold may use the reserve.
 
 ## The library
 
-The entry point is src/helium.stet, and it does no input or output. From a module beside it:
+The entry point is [helium.stet](helium.stet), and it does no input or output. In your own project,
+run `stet add THIS_FOLDER physics/helium`, and then:
 
 ```stet
 import io
-import ./department { Department }
-import ./helium
+import physics/helium { Department }
 
 fn main() {
   // What if the delivery came a week sooner?

@@ -117,7 +117,7 @@ pub spec fn Department.is_consistent(self) -> Bool {
   }
 }
 
-pub fn Department.validate(self) {
+pub fn Department.validate(self) fails Mistake {
   claim succeeds == @is_consistent()
 
   var labs = Set<Text>(), names = Set<Text>()
@@ -146,4 +146,6 @@ pub fn Department.validate(self) {
 }
 
 // Unknown fields are refused, since a misspelled one would silently change the plan.
-pub fn Department.from_json(text: [u8]) -> Department { json.decode_strict<Department>(text) }
+pub fn Department.from_json(text: [u8]) -> Department fails json.Error {
+  json.decode_strict<Department>(text)
+}

@@ -14,7 +14,7 @@ pub data Booking {
 pub fn Booking.is_postponed(self) -> Bool { @start_day != @request.start_day }
 
 // If the booking has dates, they're in the plan, no earlier than was asked, and under a hold.
-pub spec fn Booking.is_held(self, holds: [Hold], last_day: Int) -> Bool {
+internal spec fn Booking.is_held(self, holds: [Hold], last_day: Int) -> Bool {
   start = @start_day else return true
   end = start + @request.days - 1
   @request.start_day <= start and end <= last_day and any hold in holds {

@@ -1,7 +1,7 @@
 // The department's books, a day at a time. A planner only proposes fills, and the ledger works out
 // all that follows from them, so its claims hold for any planner.
 import ./cryostat { Entry, pass_day }
-import ./department { Department, Instrument }
+import ./department { Department, Instrument, Mistake }
 import ./units { Liters, Percent, share }
 
 // Gas is measured by the liquid that it came from.
@@ -144,7 +144,7 @@ pub type Ledger {
   }
 
 // Fails if the figures contradict each other.
-pub fn Ledger.new(department: Department) -> Ledger {
+pub fn Ledger.new(department: Department) -> Ledger fails Mistake {
   claim succeeds == department.is_consistent()
   claim if succeeds { result.days.size == 1 and result.department == department }
 
@@ -205,7 +205,7 @@ pub fn Ledger.available(self) -> Liters {
 pub type Refusal = overdrawn | magnet_unprotected
 
 // Records today, on which each instrument receives its item of `orders`.
-pub fn Ledger.record(edit self, orders: [Liters]) {
+pub fn Ledger.record(edit self, orders: [Liters]) fails Refusal {
   require orders.size == @department.instruments.size
   claim @department == old @department
   claim @days.size == old @days.size + (if succeeds { 1 } else { 0 })

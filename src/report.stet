@@ -1,7 +1,7 @@
 // Writes a plan out for people to read.
 import unicode { Align }
 import ./cryostat { Entry }
-import ./helium { Plan }
+import ../helium { Plan }
 import ./ledger { Day }
 import ./units { Liters }
 

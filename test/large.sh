@@ -2,6 +2,9 @@
 # Plans a large department through a shortage. To time other sizes by hand, pass the weeks, the
 # magnets, the experiments and the liters that arrive each week.
 set -eu
+scratch=$(mktemp -d)
+trap 'rm -rf "$scratch"' EXIT
+cd "$scratch"
 
 awk -v weeks="${1:-12}" -v magnets="${2:-30}" -v experiments="${3:-30}" -v weekly="${4:-350}" '
 BEGIN {

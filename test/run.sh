@@ -1,7 +1,10 @@
 #!/bin/sh
 # Runs the built program, $PROGRAM, on the example and on bad input.
 set -eu
-examples=$(dirname "$0")/../examples
+examples=$(cd "$(dirname "$0")/../examples" && pwd)
+scratch=$(mktemp -d)
+trap 'rm -rf "$scratch"' EXIT
+cd "$scratch"
 
 "$PROGRAM" "$examples/cut-delivery.json" > out
 diff "$examples/cut-delivery.txt" out

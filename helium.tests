@@ -1,7 +1,7 @@
-import ./department { Delivery, Instrument }
-import ./model
-import ./samples { experiment, magnet, plain }
-import ./units { Liters }
+import ./src/department { Delivery, Instrument }
+import ./src/model
+import ./src/samples { experiment, magnet, plain }
+import ./src/units { Liters }
 
 test "carrying out the listed fills gives just what the plan says" (seed: u32) {
   figures = samples.drawn(seed)

@@ -2,11 +2,10 @@
 //
 // Reads a department's figures as JSON, from the file or standard input, and prints their plan.
 import cli
+import helium { Department, Positive }
 import io
 import system
-import ./department { Department, Positive }
-import ./helium
-import ./report
+import ../report
 
 // Plans a department's liquid helium fills.
 data Options {

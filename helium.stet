@@ -1,11 +1,42 @@
 // Rations a department's liquid helium. This is the library's entry point: give `plan` a
 // Department, and read the Plan through its methods.
-import ./accounts { Account, account_of }
-import ./cryostat { Entry }
-import ./department { Department, Positive }
-import ./experiments { Booking }
-import ./ledger { Ledger }
-import ./magnets
+pub module
+
+import ./src/accounts { account_of }
+import ./src/cryostat
+import ./src/department
+import ./src/experiments
+import ./src/ledger
+import ./src/magnets
+import ./src/units
+
+// What the figures are made of.
+pub type Department = department.Department
+pub type Store = department.Store
+pub type Delivery = department.Delivery
+pub type Transfer = department.Transfer
+pub type Liquefier = department.Liquefier
+pub type Lab = department.Lab
+pub type Instrument = department.Instrument
+pub type Role = department.Role
+pub type Request = department.Request
+pub type Mistake = department.Mistake
+pub type Weeks = department.Weeks
+pub type Positive = department.Positive
+pub type Credit = department.Credit
+pub type Name = department.Name
+pub type Liters = units.Liters
+pub type Volume = units.Volume
+pub type Hundredths = units.Hundredths
+pub type Percent = units.Percent
+
+// What a plan is made of.
+pub type Ledger = ledger.Ledger
+pub type Day = ledger.Day
+pub type Refusal = ledger.Refusal
+pub type Entry = cryostat.Entry
+pub type Booking = experiments.Booking
+pub type Account = accounts.Account
 
 // Enough to finish the search for any thirteen magnets.
 pub const default_max_trials = 10_000
@@ -40,7 +71,8 @@ pub type Plan {
   }
 
 // Fails only if the figures contradict each other. A shortage, however bad, still has a plan.
-pub fn plan(department: Department, max_trials: Positive = default_max_trials) -> Plan {
+pub fn plan(department: Department, max_trials: Positive = default_max_trials) -> Plan
+    fails Mistake {
   claim succeeds == department.is_consistent()
   claim if succeeds { result.ledger.department == department }
 

@@ -1,9 +1,9 @@
 // These tests run the real main on a simulated machine.
 import server/scenarios { CommandResult, run_command }
-import ./samples
+import ../samples
 
-const example: Str = embed "../examples/cut-delivery.json"
-const example_plan: Str = embed "../examples/cut-delivery.txt"
+const example: Str = embed "../../examples/cut-delivery.json"
+const example_plan: Str = embed "../../examples/cut-delivery.txt"
 
 fn with_tool(scene: fn()) {
   scenarios.run(main, autostart: false, files: [("in", example)], scene)
