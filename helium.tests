@@ -162,6 +162,13 @@ test "a magnet that only daily fills can save is saved" {
   expect model.daily_fills_suffice(figures, [0]) and not warms_a_magnet(figures)
 }
 
+test "the liquefier's output isn't left to boil away while a magnet runs down" {
+  var figures = plain(0, [magnet("m", 20)])
+  figures.store.boil_off = 3
+  figures.liquefier.gas = 20
+  expect not warms_a_magnet(figures)
+}
+
 test "while a magnet is warm, spare helium isn't given to an experiment" {
   made = plan(plain(400, [magnet("m", 0, 500), experiment("x", 1, 5)]))
   expect made.fills().is_empty() and made.postponed().map(each => each.start_day) == [none]
