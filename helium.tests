@@ -120,6 +120,16 @@ test "no magnet is warmed if a fill each morning would keep them all cold" (seed
   }
 }
 
+test "a lone magnet isn't warmed if all that it could take each morning would do" (seed: u32) {
+  whole = samples.drawn(seed)
+  for at in cold_magnets(whole) {
+    for percent in 0..=200 by 20 {
+      figures = with_supply(Department { ..whole, instruments: [whole.instruments[at]] }, percent)
+      if model.daily_fills_suffice(figures, [0], :most) { expect not warms_a_magnet(figures) }
+    }
+  }
+}
+
 test "a magnet that daily fills would save is only given up to save as much cooldown" (seed: u32) {
   figures = samples.drawn(seed)
   warmed = plan(figures).warmings().map(warming => Int(warming.instrument))

@@ -66,6 +66,22 @@ test "without losses, fills are found whenever any exist" (seed: u32) {
   expect (keep_all(figures) is not none) == model.can_keep(figures, everyone)
 }
 
+test "if fills are free and there's room, the store's boil-off never costs a magnet" (
+  seed: u32,
+  boil_off: u8,
+  gas: u8,
+  daily_limit: u8,
+) {
+  var figures = lossless(seed)
+  figures.liquefier.gas = Liters.units(Int(gas) * 1000)
+  figures.liquefier.daily_limit = Liters.units(Int(daily_limit) * 1000)
+  for edit each in figures.instruments { each.capacity = 1000 }
+  is_possible = model.can_keep(figures, List.filled_by(figures.instruments.size, at => at))
+
+  figures.store.boil_off = Liters.units(Int(boil_off) * 1000)
+  expect (keep_all(figures) is not none) == is_possible
+}
+
 test "the largest needs don't overflow" {
   huge = Instrument { ..magnet("m", 10), capacity: 10_000_000, boil_off: 9_000_000 }
   var figures = plain(10_000_000, List.filled_by(1000, at => Instrument { ..huge, name: "m{at}" }))

@@ -3,10 +3,11 @@ import ./department { Department }
 import ./units { Liters }
 
 // With no losses and no recovery, some plan keeps these instruments cold just if, by each day, as
-// much has arrived as they've run short of.
+// much has arrived or been liquefied as they've run short of.
 pub fn can_keep(figures: Department, kept: [Int]) -> Bool {
   for day in 1..=figures.weeks * 7 {
-    var spare = figures.store.level.units
+    most = figures.liquefier.daily_limit.units * max(0, day - figures.liquefier.delay_days + 1)
+    var spare = figures.store.level.units + min(figures.liquefier.gas.units, most)
     for delivery in figures.deliveries {
       if delivery.day <= day { spare += delivery.liters.units }
     }
@@ -37,10 +38,12 @@ pub fn cheapest_loss(figures: Department) -> Int {
   cheapest
 }
 
-// Whether these cold instruments would last if each got just what it lacked every morning, and
-// nothing else got a fill. That takes no planning, and pays a fill's loss as often as it can be
-// paid.
-pub fn daily_fills_suffice(figures: Department, kept: [Int]) -> Bool {
+// Each morning, an instrument gets just what it lacks for the day, or all that the store can give.
+pub type Habit = least | most
+
+// Whether these cold instruments would last if each was filled every morning, and nothing else got
+// a fill. That takes no planning, and pays a fill's loss as often as it can be paid.
+pub fn daily_fills_suffice(figures: Department, kept: [Int], habit: Habit = :least) -> Bool {
   (transfer, liquefier) = (figures.transfer, figures.liquefier)
   var store = figures.store.level.units, levels = figures.instruments.map(each => each.level.units)
   var ready = 0, returned_on: List<Int> = [liquefier.gas.units]
@@ -55,12 +58,18 @@ pub fn daily_fills_suffice(figures: Department, kept: [Int]) -> Bool {
     for at, each in figures.instruments {
       lacking = max(0, each.minimum.units + each.boil_off.units - levels[at])
       var gas = each.boil_off.units
-      if lacking > 0 and kept.has(at) {
-        sent = (lacking * 10_000).ceil_div(10_000 - transfer.loss_percent.units)
-        drawn = sent + transfer.loss_per_fill.units
+      through = 10_000 - transfer.loss_percent.units
+      on_offer = (store - transfer.loss_per_fill.units) * through / 10_000
+      received = match habit {
+        :least => lacking
+        :most => max(lacking, min(on_offer, each.capacity.units - levels[at]))
+      }
+
+      if received > 0 and kept.has(at) {
+        drawn = (received * 10_000).ceil_div(through) + transfer.loss_per_fill.units
         store -= drawn
         levels[at] += drawn
-        gas += drawn - lacking
+        gas += drawn - received
       } else if lacking > 0 {
         gas = levels[at]
       }
