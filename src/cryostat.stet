@@ -71,6 +71,11 @@ pub fn draw_for(transfer: Transfer, arriving: Liters) -> Liters {
   transfer.loss_per_fill + Liters.units(sent)
 }
 
+// The most that comes out of the line if `drawn` leaves the store.
+pub fn arriving_from(transfer: Transfer, drawn: Liters) -> Liters {
+  share(max(drawn - transfer.loss_per_fill, 0), 100 - transfer.loss_percent)
+}
+
 // An instrument that would end the day below its minimum is warmed instead, and all that it holds
 // becomes gas.
 pub fn pass_day(

@@ -2,7 +2,7 @@
 //
 // Large fills lose the least in transfer, but can leave nothing in the store for the next
 // instrument. No one size suits every shortage, so a few policies are tried in turn.
-import ./cryostat { draw_for }
+import ./cryostat { arriving_from, draw_for }
 import ./department { Instrument, Positive }
 import ./ledger { Ledger }
 import ./units { Liters }
@@ -16,15 +16,16 @@ pub spec fn is_promised(holds: [Hold], instrument: Int, day: Int) -> Bool {
   }
 }
 
-// All but the last wait until the day on which an instrument would fall below its minimum.
+// The first three wait until the day on which an instrument would fall below its minimum.
 type Policy =
   | brim              // fill a magnet to the top, and an experiment for its run
   | ration(Positive)  // fill for at most this many days
   | shared            // fill for as long as the store can carry everyone
   | early             // share out a delivery as it comes, before it can boil away in the store
+  | top_up            // share out all that the store has, every morning
 
-// Those that tend to take fewer fills come first. The last makes sure that a magnet is never lost
-// if simply filling it each morning would have done.
+// Those that tend to take fewer fills come first. The last two make sure that a magnet is never
+// lost if simply filling it each morning would have done.
 const policies: List<Policy> = [
   :brim,
   :shared,
@@ -33,6 +34,7 @@ const policies: List<Policy> = [
   :ration(7),
   :ration(3),
   :ration(1),
+  :top_up,
 ]
 
 pub spec fn is_kept(ledger: Ledger, hold: Hold) -> Bool {
@@ -124,6 +126,7 @@ fn orders_for(policy: Policy, ledger: Ledger, holds: [Hold]) -> List<Liters> {
     days_left = hold.last - today + 1
     days = match policy {
       :brim => days_left
+      :top_up => 1
       :ration(most) => min(most, days_left)
       :shared | :early => {
         most = common_reach else reach(ledger, holds, fills_early)
@@ -132,7 +135,7 @@ fn orders_for(policy: Policy, ledger: Ledger, holds: [Hold]) -> List<Liters> {
       }
     }
 
-    room = instrument.capacity - level
+    room = room_in(ledger, hold.instrument)
     to_brim = policy is :brim and instrument.is_magnet()
     orders[hold.instrument] = if to_brim {
       room
@@ -141,7 +144,80 @@ fn orders_for(policy: Policy, ledger: Ledger, holds: [Hold]) -> List<Liters> {
     }
   }
 
+  // Today's needs are met, and the rest goes first to the needs that come soonest.
+  if policy is :top_up {
+    days = reach(ledger, holds, empties_store: true)
+    enlarge(edit orders, wishes_for(ledger, holds, days), ledger)
+    enlarge(edit orders, wishes_for(ledger, holds, days + 1), ledger)
+  }
+
   orders
+}
+
+// What each instrument that's under a hold today lacks for so many more days of it.
+fn wishes_for(ledger: Ledger, holds: [Hold], days: Int) -> List<Liters> {
+  claim result.size == ledger.department.instruments.size
+  claim every at, wish in result {
+    if wish > 0 { is_promised(holds, at, ledger.today()) }
+  }
+
+  instruments = ledger.department.instruments
+  var wishes = List.filled(instruments.size, Liters.units(0))
+  for hold in holds {
+    if not hold.first <= ledger.today() <= hold.last { continue }
+    at = hold.instrument
+    days_left = hold.last - ledger.today() + 1
+    wishes[at] = shortfall(instruments[at], ledger.level(at), min(days, days_left))
+  }
+
+  wishes
+}
+
+// Raises the orders toward the wishes, as far as there's room and the store can pay. Small wishes
+// come first, so that as few as possible need another fill.
+fn enlarge(edit orders: List<Liters>, wishes: [Liters], ledger: Ledger) {
+  require orders.size == wishes.size, wishes.size == ledger.department.instruments.size
+  claim orders.size == wishes.size
+  claim every at, order in orders {
+    (old orders)[at] <= order <= max((old orders)[at], wishes[at])
+  }
+
+  var spare = ledger.available(), wanting = List<Size>()
+  for at, order in orders {
+    spare -= draw_of(ledger, at, order)
+    if spare <= 0 { return }
+    if wishes[at] > order { wanting.push(at) }
+  }
+
+  for at in wanting.sorted_by(each => wishes[each].units) {
+    budget = spare + draw_of(ledger, at, orders[at])
+    var larger = min(wishes[at], room_in(ledger, at))
+    if draw_of(ledger, at, larger) > budget {
+      larger =
+        min(larger, arriving_from(ledger.department.transfer, budget) - cooling_of(ledger, at))
+    }
+
+    if larger <= orders[at] { continue }
+    orders[at] = larger
+    spare = budget - draw_of(ledger, at, larger)
+  }
+}
+
+fn room_in(ledger: Ledger, at: Size) -> Liters {
+  ledger.department.instruments[at].capacity - ledger.level(at)
+}
+
+fn cooling_of(ledger: Ledger, at: Size) -> Liters {
+  if ledger.level(at) == 0 { ledger.department.instruments[at].cooldown } else { 0 }
+}
+
+// What an order would take from the store today.
+fn draw_of(ledger: Ledger, at: Size, order: Liters) -> Liters {
+  if order == 0 {
+    0
+  } else {
+    draw_for(ledger.department.transfer, order + cooling_of(ledger, at))
+  }
 }
 
 // What an instrument at this level lacks to stay safe for so many days.
