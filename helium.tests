@@ -179,6 +179,16 @@ test "the liquefier's output isn't left to boil away while a magnet runs down" {
   expect not warms_a_magnet(figures)
 }
 
+test "no magnet is warmed when one well-timed fill for each would do" {
+  var figures = plain(90, [magnet("a", 10), magnet("b", 50)])
+  figures.weeks = 6
+  figures.instruments[1].capacity = 50
+  figures.instruments[1].boil_off = 1.5
+  figures.store.boil_off = 1
+  figures.transfer.loss_per_fill = 3
+  expect not warms_a_magnet(figures)
+}
+
 test "while a magnet is warm, spare helium isn't given to an experiment" {
   made = plan(plain(400, [magnet("m", 0, 500), experiment("x", 1, 5)]))
   expect made.fills().is_empty() and made.postponed().map(each => each.start_day) == [none]
