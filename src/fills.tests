@@ -3,8 +3,12 @@ import ./model
 import ./samples { experiment, lossless, magnet, plain }
 
 fn keep_all(figures: Department, reserve: Liters = 0) -> Ledger? {
-  holds =
-    List.filled_by(figures.instruments.size, instrument => Hold { instrument, first: 1, last: 14 })
+  holds = List.filled_by(figures.instruments.size, instrument => Hold {
+    instrument,
+    first: 1,
+    last: figures.last_day(),
+  })
+
   keep_cold(Ledger(figures), holds, reserve)
 }
 
@@ -80,6 +84,18 @@ test "if fills are free and there's room, the store's boil-off never costs a mag
 
   figures.store.boil_off = Liters.units(Int(boil_off) * 1000)
   expect (keep_all(figures) is not none) == is_possible
+}
+
+test "a store that pays for the fewest possible fills is enough" (
+  seed: u32,
+  boil_off: u8,
+  loss_per_fill: u8,
+) {
+  var figures = Department { ..lossless(seed), weeks: each(1, 3, 6), deliveries: [] }
+  figures.store.boil_off = Liters.units(Int(boil_off) * 100)
+  figures.transfer.loss_per_fill = Liters.units(Int(loss_per_fill) * 100)
+  figures.store.level = model.store_for_fewest_fills(figures)
+  expect keep_all(figures) is not none
 }
 
 test "the largest needs don't overflow" {

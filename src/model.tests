@@ -38,6 +38,28 @@ pub fn cheapest_loss(figures: Department) -> Int {
   cheapest
 }
 
+// A store that keeps every instrument cold with no other supply, if only whole fills have a loss.
+// It pays for the fewest fills that the vessels allow, and boils off until the last of them fits.
+pub fn store_for_fewest_fills(figures: Department) -> Liters {
+  var drawn = Liters.units(0), last_fill = 1
+  for each in figures.instruments {
+    var level: Liters = each.level
+    for day in 1..=figures.weeks * 7 {
+      enough = each.minimum + each.boil_off * (figures.weeks * 7 - day + 1)
+      if level >= enough { break }
+      if enough <= each.capacity or level - each.boil_off < each.minimum {
+        drawn += min(enough, each.capacity) - level + figures.transfer.loss_per_fill
+        level = min(enough, each.capacity)
+        last_fill = max(last_fill, day)
+      }
+
+      level -= each.boil_off
+    }
+  }
+
+  drawn + figures.store.boil_off * (last_fill - 1)
+}
+
 // Each morning, an instrument gets just what it lacks for the day, or all that the store can give.
 pub type Habit = least | most
 
