@@ -22,6 +22,7 @@ type Policy =
   | ration(Positive)  // fill for at most this many days
   | shared            // fill for as long as the store can carry everyone
   | early             // share out a delivery as it comes, before it can boil away in the store
+  | thrifty           // fill for all of a hold, and fill everyone once that would finish the plan
   | top_up            // share out all that the store has, every morning
 
 // Those that tend to take fewer fills come first. The last two make sure that a magnet is never
@@ -33,6 +34,7 @@ const policies: List<Policy> = [
   :early,
   :ration(7),
   :ration(3),
+  :thrifty,
   :ration(1),
   :top_up,
 ]
@@ -126,7 +128,7 @@ fn orders_for(policy: Policy, ledger: Ledger, holds: [Hold]) -> List<Liters> {
     days_left = hold.last - today + 1
     days = match policy {
       :brim => days_left
-      :top_up => 1
+      :thrifty | :top_up => 1
       :ration(most) => min(most, days_left)
       :shared | :early => {
         most = common_reach else reach(ledger, holds, fills_early)
@@ -144,7 +146,11 @@ fn orders_for(policy: Policy, ledger: Ledger, holds: [Hold]) -> List<Liters> {
     }
   }
 
-  // Today's needs are met, and the rest goes first to the needs that come soonest.
+  // These two have only met today's needs so far.
+  if policy is :thrifty {
+    enlarge(edit orders, thrifty_wishes(ledger, holds, orders), ledger)
+  }
+
   if policy is :top_up {
     days = reach(ledger, holds, empties_store: true)
     enlarge(edit orders, wishes_for(ledger, holds, days), ledger)
@@ -152,6 +158,21 @@ fn orders_for(policy: Policy, ledger: Ledger, holds: [Hold]) -> List<Liters> {
   }
 
   orders
+}
+
+// An instrument waits until it's due, when it has the most room, unless everyone can have their
+// last fill today. Then nothing that they need is left to boil away in the store.
+fn thrifty_wishes(ledger: Ledger, holds: [Hold], due: [Liters]) -> List<Liters> {
+  claim result.size == ledger.department.instruments.size
+  claim every at, wish in result {
+    if wish > 0 { is_promised(holds, at, ledger.today()) }
+  }
+
+  days = ledger.department.last_day() - ledger.today() + 1
+  wishes = wishes_for(ledger, holds, days)
+  all_fit = holds.all(hold => wishes[hold.instrument] <= room_in(ledger, hold.instrument))
+  if all_fit and affords(ledger.available(), ledger, holds, days) { return wishes }
+  List.filled_by(wishes.size, at => if due[at] > 0 { wishes[at] } else { 0 })
 }
 
 // What each instrument that's under a hold today lacks for so many more days of it.
