@@ -189,6 +189,12 @@ test "no magnet is warmed when one well-timed fill for each would do" {
   expect not warms_a_magnet(figures)
 }
 
+test "a magnet isn't filled to the brim out of the reserve" {
+  var figures = plain(100, [magnet("a", 23), magnet("b", 24)])
+  figures.store.reserve = 90
+  expect plan(figures).ledger.latest().store == 99
+}
+
 test "while a magnet is warm, spare helium isn't given to an experiment" {
   made = plan(plain(400, [magnet("m", 0, 500), experiment("x", 1, 5)]))
   expect made.fills().is_empty() and made.postponed().map(each => each.start_day) == [none]
