@@ -144,6 +144,26 @@ test "a magnet that daily fills would save is only given up to save as much cool
   }
 }
 
+test "cold magnets take no more of the reserve than daily fills would" (seed: u32, reserve: u16) {
+  var figures = with_supply(samples.drawn(seed), each(100, 300))
+  left = model.left_by_daily_fills(figures, cold_magnets(figures)) else return
+  figures.store.reserve = Liters.units(each(left, Int(reserve) * 1000))
+  expect plan(figures).ledger.latest().store.units >= min(left, figures.store.reserve.units)
+}
+
+test "without losses, only what the magnets can't do without comes out of the reserve" (
+  seed: u32,
+  reserve: u16,
+) {
+  var figures = with_supply(samples.lossless(seed), each(100, 300))
+  figures.store.reserve = Liters.units(Int(reserve) * 1000)
+  made = plan(figures)
+  if made.ledger.latest().store >= figures.store.reserve { return }
+  for fill in made.fills() {
+    expect made.ledger.level(fill.instrument) <= figures.instruments[fill.instrument].minimum
+  }
+}
+
 test "cooling a warm magnet leaves the reserve" (seed: u32) {
   figures = samples.drawn(seed)
   made = plan(figures)

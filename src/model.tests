@@ -66,6 +66,11 @@ pub type Habit = least | most
 // Whether these cold instruments would last if each was filled every morning, and nothing else got
 // a fill. That takes no planning, and pays a fill's loss as often as it can be paid.
 pub fn daily_fills_suffice(figures: Department, kept: [Int], habit: Habit = :least) -> Bool {
+  left_by_daily_fills(figures, kept, habit) is not none
+}
+
+// The milliliters that the store then ends with, or none if it runs out.
+pub fn left_by_daily_fills(figures: Department, kept: [Int], habit: Habit = :least) -> Int? {
   (transfer, liquefier) = (figures.transfer, figures.liquefier)
   var store = figures.store.level.units, levels = figures.instruments.map(each => each.level.units)
   var ready = 0, returned_on: List<Int> = [liquefier.gas.units]
@@ -101,11 +106,11 @@ pub fn daily_fills_suffice(figures: Department, kept: [Int], habit: Habit = :lea
       returned_on[day] += gas * lab.recovery_percent.units / 10_000
     }
 
-    if store < 0 { return false }
+    if store < 0 { return none }
     store = max(0, store - figures.store.boil_off.units)
   }
 
-  true
+  store
 }
 
 pub data Draw { day: Int, instrument: Int, liters: Liters }
