@@ -20,6 +20,8 @@ pub fn plan_alone(department: Department, max_trials: Int) -> Choice {
 
   var choice = choose(Schedule(department), max_trials)
   salvage(edit choice.schedule)
+  choice.schedule.spare_reserve()
+  choice.schedule.promise_cold_days()
   choice
 }
 

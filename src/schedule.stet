@@ -34,6 +34,17 @@ pub fn Schedule.adding(self, more: [Hold], reserve: Liters = 0) -> Schedule? {
   Schedule { holds, ledger, opening: copy @opening }
 }
 
+// If the store ends below the reserve, looks for fills that keep the same holds and leave more.
+pub fn Schedule.spare_reserve(edit self) {
+  proved require @promises_cold_days()
+  claim @holds == old @holds and @ledger.keeps_cold_days_of(old @ledger)
+  claim @ledger.latest().store >= (old @ledger).latest().store
+
+  while @ledger.latest().store < @ledger.department.store.reserve {
+    self = @adding([], @ledger.latest().store + 0.001) else return
+  }
+}
+
 pub spec fn are_for_magnets(holds: [Hold], department: Department) -> Bool {
   every hold in holds { department.has_magnet_at(hold.instrument) }
 }
