@@ -1,4 +1,4 @@
-import ./department { Delivery }
+import ./department { Delivery, Instrument }
 import ./samples { experiment, magnet, plain }
 
 test "a delivery can be used on its day, and not before" {
@@ -58,4 +58,12 @@ test "an experiment waits until a warm magnet is cold again" {
   expect ledger.record([0, 20]) fails :magnet_unprotected
   ledger.record([50, 20])
   expect (ledger.level(0), ledger.level(1)) == (49, 19)
+}
+
+test "orders whose draws are too large to add up are refused" {
+  huge = Instrument { ..magnet("m", 10), capacity: 10_000_000 }
+  var figures = plain(60, List.filled_by(110_000, at => Instrument { ..huge, name: "m{at}" }))
+  figures.transfer.loss_percent = 99.99
+  var ledger = Ledger(figures)
+  expect ledger.record(figures.instruments.map(each => each.capacity - each.level)) fails :overdrawn
 }
