@@ -228,8 +228,7 @@ pub fn Ledger.record(edit self, orders: [Liters]) fails Refusal {
   }
 
   entries = @entries_for(orders)
-  left = @available() - entries.sum(entry => entry.drawn)
-  if left < 0 { fail Refusal.overdrawn }
+  left = left_after(entries, @available()) else fail Refusal.overdrawn
 
   intake = @intake()
   store_loss = min(left, @department.store.boil_off)
@@ -252,6 +251,18 @@ pub fn Ledger.record(edit self, orders: [Liters]) fails Refusal {
 
   @has_filled_experiment = has_filled_experiment
   @days.push(day)
+}
+
+// What the entries' draws leave in the store, or none if it hasn't enough for them.
+fn left_after(entries: [Entry], available: Liters) -> Liters? {
+  require available >= 0
+  proved require every entry in entries { entry.drawn >= 0 }
+  spec drawn = entries.sum(entry => entry.drawn)
+  claim if result is some(rest) { 0 <= rest == available - drawn } else { drawn > available }
+  claim never panics
+
+  left = available - entries.sum(entry => entry.drawn)
+  if left < 0 { none } else { left }
 }
 
 fn Ledger.entries_for(self, orders: [Liters]) -> List<Entry> {
