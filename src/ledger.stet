@@ -261,8 +261,15 @@ fn left_after(entries: [Entry], available: Liters) -> Liters? {
   claim if result is some(rest) { 0 <= rest == available - drawn } else { drawn > available }
   claim never panics
 
-  left = available - entries.sum(entry => entry.drawn)
-  if left < 0 { none } else { left }
+  var left = available
+  for at, entry in entries {
+    invariant 0 <= left == available - entries[..at].sum(each => each.drawn)
+
+    if entry.drawn > left { return none }
+    left -= entry.drawn
+  }
+
+  left
 }
 
 fn Ledger.entries_for(self, orders: [Liters]) -> List<Entry> {
