@@ -112,6 +112,29 @@ fn orders_for(policy: Policy, ledger: Ledger, holds: [Hold]) -> List<Liters> {
     if order > 0 { is_promised(holds, at, ledger.today()) }
   }
 
+  var orders = first_orders(policy, ledger, holds)
+
+  // These two have only met today's needs so far.
+  if policy is :thrifty {
+    enlarge(edit orders, thrifty_wishes(ledger, holds, orders), ledger)
+  }
+
+  if policy is :top_up {
+    days = reach(ledger, holds, empties_store: true)
+    enlarge(edit orders, wishes_for(ledger, holds, days), ledger)
+    enlarge(edit orders, wishes_for(ledger, holds, days + 1), ledger)
+  }
+
+  orders
+}
+
+fn first_orders(policy: Policy, ledger: Ledger, holds: [Hold]) -> List<Liters> {
+  claim result.size == ledger.department.instruments.size
+  claim every hold in holds { covers(result, ledger, hold) }
+  claim every at, order in result {
+    if order > 0 { is_promised(holds, at, ledger.today()) }
+  }
+
   instruments = ledger.department.instruments
   today = ledger.today()
   fills_early = policy is :early and (today == 1 or ledger.department.delivered_on(today) > 0)
@@ -144,17 +167,6 @@ fn orders_for(policy: Policy, ledger: Ledger, holds: [Hold]) -> List<Liters> {
     } else {
       min(shortfall(instrument, level, days), room)
     }
-  }
-
-  // These two have only met today's needs so far.
-  if policy is :thrifty {
-    enlarge(edit orders, thrifty_wishes(ledger, holds, orders), ledger)
-  }
-
-  if policy is :top_up {
-    days = reach(ledger, holds, empties_store: true)
-    enlarge(edit orders, wishes_for(ledger, holds, days), ledger)
-    enlarge(edit orders, wishes_for(ledger, holds, days + 1), ledger)
   }
 
   orders
