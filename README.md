@@ -101,14 +101,22 @@ read or built.
 - Reading the figures, and printing the report. On drawn figures, an independent model pours the
   printed fills, and each printed table is compared with what happens.
 - That valid figures never cause a panic, including figures at the ends of their ranges.
-- That experiments take turns by credit and get the earliest dates that can be supplied, that a run
-  which needs no fill goes ahead, and that experiments and cooldowns leave the reserve.
-- How good the plan is. No magnet is warmed if topping each one up every morning would keep them all
-  cold. With no losses and no recovery, it gives up the cheapest possible set of magnets, as
-  compared with trying every set. Otherwise it tries seven ways to size fills, so in a close case a
-  cleverer plan might save a magnet or an experiment that this one doesn't, and a little more helium
-  can even give a worse plan.
+- That experiments take turns by credit and get the earliest dates for which fills are found, and
+  that a run which needs no fill goes ahead.
+- That experiments and cooldowns leave the reserve, and that if a day's supply each morning would
+  keep the cold magnets, they take no more of the reserve than that would.
+- How good the plan is, since the proofs alone would allow one with no fills. No magnet is warmed if
+  giving each just what it lacks every morning would keep them all cold, nor a lone one if giving it
+  all that it can take would. With no losses and no recovery, it gives up the cheapest possible set
+  of magnets, as compared with trying every set.
 
-In a shortage, 60 instruments take a second or two for 12 weeks, and about ten seconds for a year.
-The search for magnets to give up stops after `--max-trials` sets, and the plan says if it did. The
-default of 10,000 is enough for any 13 magnets.
+**With losses, a warming may be avoidable.** The planner tries nine ways to size fills, and other
+fills might save a magnet or an experiment that these don't. In one trial on 265 drawn departments
+of 2 to 6 magnets, keeping them all usually took within 1 L of the store that a much slower search
+needed. But one in ten took 15 L more or worse, and the worst took 509 L in place of 442 L. In nine
+of them, a little more helium gave a worse plan.
+
+In a shortage, 60 instruments take about two seconds for 12 weeks, and half a minute for a year, or
+two minutes if the reserve keeps many experiments waiting. The search for magnets to give up stops
+after `--max-trials` sets, and the plan says if it did. The default of 10,000 is enough for any 13
+magnets.

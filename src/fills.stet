@@ -113,8 +113,6 @@ fn orders_for(policy: Policy, ledger: Ledger, holds: [Hold]) -> List<Liters> {
   }
 
   var orders = first_orders(policy, ledger, holds)
-
-  // These two have only met today's needs so far.
   if policy is :thrifty {
     enlarge(edit orders, thrifty_wishes(ledger, holds, orders), ledger)
   }
@@ -128,6 +126,7 @@ fn orders_for(policy: Policy, ledger: Ledger, holds: [Hold]) -> List<Liters> {
   orders
 }
 
+// The whole order under most policies, and just enough for today under those that enlarge it.
 fn first_orders(policy: Policy, ledger: Ledger, holds: [Hold]) -> List<Liters> {
   claim result.size == ledger.department.instruments.size
   claim every hold in holds { covers(result, ledger, hold) }
