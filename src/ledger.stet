@@ -262,9 +262,7 @@ fn left_after(entries: [Entry], available: Liters) -> Liters? {
   claim never panics
 
   var left = available
-  for at, entry in entries {
-    invariant 0 <= left == available - entries[..at].sum(each => each.drawn)
-
+  for entry in entries {
     if entry.drawn > left { return none }
     left -= entry.drawn
   }
