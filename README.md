@@ -113,7 +113,7 @@ read or built.
 **With losses, a warming may be avoidable.** The planner tries nine ways to size fills, and other
 fills might save a magnet or an experiment that these don't. In one trial on 265 drawn departments
 of 2 to 6 magnets, keeping them all usually took within 1 L of the store that a much slower search
-needed. But one in ten took 15 L more or worse, and the worst took 509 L in place of 442 L. In nine
+needed. But one in ten took at least 15 L more, and the worst took 509 L in place of 442 L. In nine
 of them, a little more helium gave a worse plan.
 
 In a shortage, 60 instruments take about two seconds for 12 weeks, and half a minute for a year, or
